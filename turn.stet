@@ -1,0 +1,30 @@
+// A turn is a residue class: one slot in every `period`. Slots are numbered by every Int, so a turn
+// repeats before slot 0 as it does after it.
+
+// The slots `offset`, `offset + period`, `offset + 2 * period` and so on.
+pub data Turn { offset: Int, period: Int } where 0 <= offset < period
+
+pub fn Turn.has(self, slot: Int) -> Bool { slot.floor_mod(@period) == @offset }
+
+// Returns how many slots after `slot` the turn next comes, which is 0 if it has that slot.
+pub fn Turn.wait_from(self, slot: Int) -> Int {
+  claim 0 <= result < @period
+  claim (slot + result).floor_mod(@period) == @offset
+
+  (@offset - slot.floor_mod(@period)).floor_mod(@period)
+}
+
+// Splits a turn into two that alternate, and so come half as often.
+pub fn split(turn: Turn) -> (Turn, Turn) {
+  require turn.period <= Int.max_value() / 2
+
+  claim result.0.period == 2 * turn.period and result.1.period == 2 * turn.period
+
+  // Each of its slots goes to exactly one half, and they get no others.
+  claim every slot: Int {
+    Int(result.0.has(slot)) + Int(result.1.has(slot)) == Int(turn.has(slot))
+  }
+
+  period = 2 * turn.period
+  (Turn { offset: turn.offset, period }, Turn { offset: turn.offset + turn.period, period })
+}
