@@ -1,0 +1,88 @@
+// Rounds gaps down to the doubling series base, 2 * base, 4 * base and so on.
+//
+// A base divides the slots into that many *lanes*, which are the turns whose period is the base. A
+// member's *weight* is how much of one lane it takes, in units so small that it's a whole number.
+
+// A base can be doubled at most 62 times within an Int.
+pub const lane_weight = 1 << 62
+
+// The longest period of the series that isn't longer than the gap.
+pub spec fn rounded(base: Int, gap: Int) -> Int {
+  decreases max(gap, 0)
+  claim if 1 <= base <= gap { base <= result <= gap < 2 * result }
+
+  if 1 <= base <= gap / 2 { 2 * rounded(base, gap / 2) } else { base }
+}
+
+pub spec fn is_in_series(base: Int, period: Int) -> Bool { rounded(base, period) == period }
+
+// How many times the base is doubled to reach the rounded gap.
+pub spec fn doublings(base: Int, gap: Int) -> Int {
+  decreases max(gap, 0)
+  claim result >= 0
+
+  if 1 <= base <= gap / 2 { 1 + doublings(base, gap / 2) } else { 0 }
+}
+
+pub spec fn weight(base: Int, gap: Int) -> Int { lane_weight >> doublings(base, gap) }
+
+pub fn weigh(base: Int, gap: Int) -> Int {
+  require 1 <= base <= gap
+
+  claim result == weight(base, gap)
+  claim 1 <= result <= lane_weight
+
+  proof doublings_round(base, gap)
+  lane_weight >> ((gap / base).bit_width() - 1)
+}
+
+pub proof fn doublings_round(base: Int, gap: Int) {
+  require 1 <= base <= gap <= Int.max_value()
+
+  claim doublings(base, gap) <= 62
+  claim rounded(base, gap) == base * (1 << doublings(base, gap))
+  claim 1 << doublings(base, gap) <= gap / base < 2 << doublings(base, gap)
+  claim weight(base, gap) * rounded(base, gap) == base * lane_weight
+
+  if base <= gap / 2 { doublings_round(base, gap / 2) }
+}
+
+// A gap rounds to any period of the series that it's at least, but isn't twice.
+pub proof fn rounds_to(base: Int, period: Int, gap: Int) {
+  require 1 <= base <= period <= gap < 2 * period, is_in_series(base, period)
+
+  claim rounded(base, gap) == period and weight(base, gap) == weight(base, period)
+  claim doublings(base, gap) == doublings(base, period)
+
+  if base < period { rounds_to(base, period / 2, gap / 2) }
+}
+
+pub proof fn doubling_halves_weight(base: Int, period: Int) {
+  require 1 <= base <= period, 2 * period <= Int.max_value(), is_in_series(base, period)
+
+  claim is_in_series(base, 2 * period)
+  claim 2 * weight(base, 2 * period) == weight(base, period)
+
+  doublings_round(base, 2 * period)
+}
+
+pub proof fn longer_weighs_less(base: Int, shorter: Int, longer: Int) {
+  require 1 <= base <= shorter <= longer <= Int.max_value()
+
+  claim doublings(base, shorter) <= doublings(base, longer)
+  claim 1 <= weight(base, longer) <= weight(base, shorter) <= lane_weight
+
+  doublings_round(base, longer)
+  if base <= shorter / 2 { longer_weighs_less(base, shorter / 2, longer / 2) }
+}
+
+// A period of the series that's too long for a gap has at most half of that gap's weight.
+pub proof fn too_long_weighs_half(base: Int, gap: Int, period: Int) {
+  require 1 <= base <= gap < period <= Int.max_value(), is_in_series(base, period)
+
+  claim doublings(base, gap) < doublings(base, period)
+  claim 2 * weight(base, period) <= weight(base, gap)
+
+  doublings_round(base, period)
+  if base <= gap / 2 { too_long_weighs_half(base, gap / 2, period / 2) }
+}
