@@ -86,3 +86,14 @@ pub proof fn too_long_weighs_half(base: Int, gap: Int, period: Int) {
   doublings_round(base, period)
   if base <= gap / 2 { too_long_weighs_half(base, gap / 2, period / 2) }
 }
+
+pub proof fn shorter_divides_longer(base: Int, shorter: Int, longer: Int) {
+  require 1 <= base, shorter <= longer, is_in_series(base, shorter), is_in_series(base, longer)
+
+  claim longer % shorter == 0
+
+  if shorter < longer {
+    if shorter > longer / 2 { rounds_to(base, shorter, longer) }
+    shorter_divides_longer(base, shorter, longer / 2)
+  }
+}

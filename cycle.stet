@@ -1,0 +1,151 @@
+// A schedule: who owns each slot, and which slots are spare.
+
+import ./pool { Pool, Run }
+import ./series { is_in_series, lane_weight, weight }
+import ./turn { Turn }
+
+type Period = Int where it >= 1
+
+// A cycle stores one turn for each member and never lists its slots, so its size doesn't depend on
+// its length.
+pub type Cycle {
+  // Each member's turn. Members are numbered from 0, in the order that they joined.
+  pub readonly turns: List<Turn>,
+  // After this many slots, the schedule repeats.
+  pub readonly length: Period,
+  member_by_turn: Map<Turn, Size>,
+  periods_in_use: List<Period>,
+  pool: Pool,
+}
+  // No slot is promised to two members.
+  claim every slot: Int { has_one_owner_at_most(@turns, slot) }
+
+  // The pool has just the slots that nobody owns.
+  claim every slot: Int { @pool.copies_of(slot) == Int(not is_taken(@turns, slot)) }
+
+  claim every member, turn in @turns {
+    @member_by_turn.get(turn) == member and @periods_in_use.has(turn.period)
+  }
+  claim every turn, member in @member_by_turn { member < @turns.size and @turns[member] == turn }
+  claim is_in_series(@pool.base, @length)
+  claim every turn in @turns {
+    turn.period <= @length and is_in_series(@pool.base, turn.period)
+  }
+
+// Why a newcomer was turned away.
+pub type AdmitError = gap_below_one | no_room
+
+AdmitError is Shown {
+  fn text(self) -> Text {
+    match self {
+      :gap_below_one => "a gap has to be at least 1"
+      :no_room => "no spare turn comes around often enough for that gap"
+    }
+  }
+}
+
+// Returns a cycle with no members, whose periods will all be the base times a power of two.
+pub fn empty(base: Int) -> Cycle {
+  require base >= 1
+
+  claim result.turns.is_empty() and result.length == base
+  claim result.base() == base and result.room() == base * lane_weight
+
+  Cycle { turns: [], length: base, member_by_turn: Map(), periods_in_use: [], pool: Pool.new(base) }
+}
+
+// Returns the member that owns a slot, or none if it's spare. Any Int is a slot, so a running
+// counter needn't be reduced by the length. It takes one lookup for each period in use, at most 63.
+pub fn Cycle.owner(self, slot: Int) -> Size? {
+  claim if result is some(member) { member < @turns.size }
+  claim (result is none) == not is_taken(@turns, slot)
+  claim every member, turn in @turns { (result == member) == turn.has(slot) }
+
+  for at, period in @periods_in_use {
+    invariant every turn in @turns {
+      not (turn.has(slot) and @periods_in_use[..at].has(turn.period))
+    }
+
+    turn = Turn { offset: slot.floor_mod(period), period }
+    if @member_by_turn.get(turn) is some(member) {
+      prove @turns[member].has(slot) and has_one_owner_at_most(@turns, slot)
+      return member
+    }
+  }
+
+  none
+}
+
+// Returns all the slots that nobody owns, as at most 63 runs with the most frequent first.
+pub fn Cycle.spare(self) -> List<Run> {
+  claim every slot: Int {
+    result.count(run => run.has(slot)) == Int(@owner(slot) is none)
+  }
+
+  @pool.runs()
+}
+
+// Returns how many of the cycle's `length` slots are spare.
+pub fn Cycle.spare_count(self) -> Int { @spare().sum(run => @length / run.period * run.count) }
+
+// Gives a newcomer a turn out of the spare slots, and returns its number. Nobody else's turn moves,
+// so this may find no room where a new plan for everyone would. The cycle may get longer.
+pub fn Cycle.admit(edit self, gap: Int) -> Size fails AdmitError {
+  claim (fails :gap_below_one) == (gap < 1)
+  claim succeeds == (gap >= @base() and weight(@base(), gap) <= (old self).room())
+  claim if fails { identical(self, old self) }
+  claim if succeeds {
+    result == old @turns.size and @turns.size == result + 1 and @turns[..result] == old @turns
+  }
+
+  claim if succeeds { @turns[result].period <= gap < 2 * @turns[result].period }
+  claim if succeeds { @length == max(old @length, @turns[result].period) }
+  claim if succeeds { @room() == (old self).room() - weight(@base(), gap) }
+  claim @base() == (old self).base()
+
+  if gap < 1 { fail :gap_below_one }
+  turn = @pool.deal(gap) else fail :no_room
+  prove turn.has(turn.offset)
+  prove not is_taken(@turns, turn.offset)
+  prove not @turns.has(turn)
+  member = @turns.size
+  @turns.push(turn)
+  @member_by_turn[turn] = member
+  @periods_in_use.push_unique(turn.period)
+  @length = max(@length, turn.period)
+  member
+}
+
+spec fn is_taken(turns: [Turn], slot: Int) -> Bool {
+  any turn in turns { turn.has(slot) }
+}
+
+spec fn has_one_owner_at_most(turns: [Turn], slot: Int) -> Bool {
+  every i in 0..turns.size {
+    every j in 0..i { not (turns[i].has(slot) and turns[j].has(slot)) }
+  }
+}
+
+// Every period is this base times a power of two.
+pub spec fn Cycle.base(self) -> Int { @pool.base }
+
+// The weight of all the spare slots.
+pub spec fn Cycle.room(self) -> Int { @pool.room() }
+
+// Going through slots 0 to `length - 1` again and again gives the same owners as counting on.
+pub proof fn repeats(cycle: Cycle, slot: Int) {
+  claim cycle.owner(slot) == cycle.owner(slot.floor_mod(cycle.length))
+
+  prove every turn in cycle.turns { turn.has(slot) == turn.has(slot.floor_mod(cycle.length)) } by {
+    series.shorter_divides_longer(cycle.base(), turn.period, cycle.length)
+    same_place(slot, turn.period, cycle.length)
+  }
+}
+
+proof fn same_place(slot: Int, period: Int, length: Int) {
+  require 1 <= period <= length, length % period == 0
+
+  claim slot.floor_mod(length).floor_mod(period) == slot.floor_mod(period)
+
+  prove slot == slot.floor_div(length) * (length / period) * period + slot.floor_mod(length)
+}
