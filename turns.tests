@@ -1,0 +1,43 @@
+fn owners(cycle: Cycle) -> List<Size?> { List.filled_by(cycle.length, slot => cycle.owner(slot)) }
+
+// Writes the cycle out and looks at every window of slots, including those that run past its end.
+fn keeps_gaps(cycle: Cycle, gaps: [Int]) -> Bool {
+  slots = owners(cycle)
+  gaps.size.all_below(member => slots.size.all_below(start => {
+    gaps[member].any_below(ahead => slots[(start + ahead) % slots.size] == member)
+  }))
+}
+
+test "gaps are rounded down to a doubling series" {
+  expect owners(plan([2, 5, 9])) == [0, 1, 0, 2, 0, 1, 0, none]
+}
+
+test "members keep the numbers that the caller gave them" {
+  expect plan([9, 2, 5]).turns.map(turn => turn.period) == [8, 2, 4]
+}
+
+test "no members leave every slot spare" { expect owners(plan([])) == [none] }
+
+test "a gap of 1 takes every slot" {
+  expect owners(plan([1])) == [0]
+  expect plan([1, Int.max_value()]) fails :overloaded
+}
+
+test "finding no schedule isn't reported as too much demand" {
+  expect plan([2, 3, 6]) fails :not_found
+  expect plan([2, 3, 5]) fails :overloaded
+}
+
+test "a gap below 1 is reported before anything else" {
+  expect plan([1, 1, each(0, -3, Int.min_value()), 0]) fails :gap_below_one(2)
+}
+
+test "the check of the gaps notices a wait across the end" { expect not keeps_gaps(plan([4]), [3]) }
+
+type SmallGap = Int where 1 <= it <= 60
+
+test "nobody waits longer than their gap" (small: [SmallGap]) {
+  gaps = small.map(gap => Int(gap))
+  cycle = plan(gaps) catch _ { return }
+  expect keeps_gaps(cycle, gaps)
+}
