@@ -1,7 +1,12 @@
 // Chooses the base of the doubling series that the gaps are rounded down to.
+//
+// A base and its double give the same periods, so only those above half of the shortest gap have to
+// be tried. As the base comes down through that range, each member's weight halves at one point at
+// most, and between those points a lower base only has fewer lanes. So one sweep over the points
+// finds the best of all bases, however long the gaps are.
 
 import ./demand
-import ./series { lane_weight, weigh, weight }
+import ./series { count_doublings, lane_weight, weigh, weight }
 
 // The total weight of the members on a base.
 pub spec fn load(base: Int, gaps: [Int]) -> Int { gaps.sum(gap => weight(base, gap)) }
@@ -11,16 +16,121 @@ pub spec fn fits(base: Int, gaps: [Int]) -> Bool {
   base >= 1 and (every gap in gaps { base <= gap }) and load(base, gaps) <= base * lane_weight
 }
 
-// Returns a base that the members fit on, or none if it finds none.
+// Whether no other base would take a smaller share of the slots.
+pub spec fn is_best(base: Int, gaps: [Int]) -> Bool {
+  every other: Int {
+    if fits(other, gaps) { load(base, gaps) * other <= load(other, gaps) * base }
+  }
+}
+
+// Returns the base that leaves the largest share spare, or none if the members fit on no base.
 pub fn choose(gaps: [Int]) -> Int? {
   require gaps.all(gap => gap >= 1)
 
-  claim if result is some(base) { fits(base, gaps) }
+  claim if result is some(base) { fits(base, gaps) and is_best(base, gaps) }
+  claim if result is none {
+    every base: Int { not fits(base, gaps) }
+  }
+
   claim if demand.is_half_or_less(gaps) { result is not none }
 
   shortest = gaps.min() else return 1
   proof half_fits(shortest, gaps)
-  if total_weight(shortest, gaps) <= i128(shortest) * lane_weight { shortest } else { none }
+  best = sweep(shortest, gaps)
+  prove every other in 1..=shortest { best.load * other <= load(other, gaps) * best.base } by {
+    beats_lower_bases(best, shortest, gaps, other)
+  }
+
+  if best.load <= i128(best.base) * lane_weight { best.base } else { none }
+}
+
+// A base with the members' load on it. The share of the slots that they take is load / base.
+type Trial { base: Int, load: i128 } where base >= 1, load >= 0
+
+// The products of a cross multiplication could overflow, so the whole parts are compared first.
+fn Trial.takes_less_than(self, other: Trial) -> Bool {
+  claim result == (@load * other.base < other.load * @base)
+
+  whole = @load / @base
+  other_whole = other.load / other.base
+  if whole != other_whole { return whole < other_whole }
+  @load % @base * other.base < other.load % other.base * @base
+}
+
+// On this base and below, one member weighs `saving` less than it does on the shortest gap.
+type Step { base: Int, saving: Int } where saving >= 0
+
+fn step_for(shortest: Int, gap: Int) -> Step {
+  require 1 <= shortest <= gap
+
+  Step { base: (gap >> count_doublings(shortest, gap)) / 2, saving: weigh(shortest, gap) / 2 }
+}
+
+// Returns the steps from the highest base down.
+fn steps_below(shortest: Int, gaps: [Int]) -> List<Step> {
+  require shortest >= 1, gaps.all(gap => gap >= shortest)
+
+  claim every step in result { shortest / 2 < step.base <= shortest }
+  claim is_descending(result)
+  claim every base in shortest / 2 + 1..=shortest {
+    load(base, gaps) == load(shortest, gaps) - saved_on(base, result)
+  }
+
+  var steps = List<Step>()
+  for at, gap in gaps {
+    invariant every step in steps { shortest / 2 < step.base <= shortest }
+    invariant every base in shortest / 2 + 1..=shortest {
+      load(base, gaps[..at]) == load(shortest, gaps[..at]) - saved_on(base, steps)
+    }
+
+    step = step_for(shortest, gap)
+    proof series.lower_base_gains_one(shortest, shortest, gap)
+    prove every base in shortest / 2 + 1..=shortest {
+      weight(base, gap) == weight(shortest, gap) - if base <= step.base { step.saving } else { 0 }
+    } by {
+      series.lower_base_gains_one(shortest, base, gap)
+      series.doublings_round(base, gap)
+    }
+
+    if step.base > shortest / 2 { steps.push(step) }
+  }
+
+  steps.sort_by_int(step => -step.base)
+  steps
+}
+
+// Returns the best of the bases above half of the shortest gap. A tie goes to the higher base.
+fn sweep(shortest: Int, gaps: [Int]) -> Trial {
+  require shortest >= 1, gaps.all(gap => gap >= shortest)
+
+  claim shortest / 2 < result.base <= shortest and result.load == load(result.base, gaps)
+  claim beats_range(result, gaps, shortest / 2, shortest)
+
+  steps = steps_below(shortest, gaps)
+  var trial = Trial { base: shortest, load: total_weight(shortest, gaps) }, best = trial
+  for at, step in steps {
+    invariant trial.base == if at == 0 { shortest } else { steps[at - 1].base }
+    invariant trial.load == load(shortest, gaps) - steps[..at].sum(done => done.saving)
+    invariant shortest / 2 < best.base <= shortest and best.load >= load(best.base, gaps)
+    invariant best.load * trial.base <= trial.load * best.base
+    invariant beats_range(best, gaps, trial.base, shortest)
+
+    prove every base in step.base + 1..=trial.base { load(base, gaps) == trial.load } by {
+      saved_between(steps, at, base)
+    }
+
+    prove beats_range(best, gaps, step.base, shortest)
+    proof saved_between(steps, at + 1, step.base)
+    trial = Trial { base: step.base, load: trial.load - step.saving }
+    if trial.takes_less_than(best) { best = trial }
+  }
+
+  prove every base in shortest / 2 + 1..=trial.base { load(base, gaps) == trial.load } by {
+    saved_between(steps, steps.size, base)
+  }
+
+  prove beats_range(best, gaps, shortest / 2, shortest)
+  best
 }
 
 fn total_weight(base: Int, gaps: [Int]) -> i128 {
@@ -60,5 +170,57 @@ proof fn rounding_at_most_doubles(base: Int, gaps: [Int], span: Int) {
     series.doublings_round(base, last)
     prove weight(base, last) * last <= 2 * base * lane_weight
     prove weight(base, last) * span <= 2 * (span / last) * base * lane_weight
+  }
+}
+
+spec fn is_descending(steps: [Step]) -> Bool {
+  every i in 0..steps.size {
+    every j in 0..i { steps[j].base >= steps[i].base }
+  }
+}
+
+spec fn saved_on(base: Int, steps: [Step]) -> Int {
+  steps.sum(step => if base <= step.base { step.saving } else { 0 })
+}
+
+// Whether a trial takes no larger a share than any base that's above `low` and at most `high`.
+spec fn beats_range(trial: Trial, gaps: [Int], low: Int, high: Int) -> Bool {
+  every base in low + 1..=high { trial.load * base <= load(base, gaps) * trial.base }
+}
+
+// A base has the savings of the steps that were taken to reach it, and of any others that tie.
+proof fn saved_between(steps: [Step], taken: Int, base: Int) {
+  require is_descending(steps), 0 <= taken <= steps.size
+  require taken == 0 or base <= steps[taken - 1].base
+
+  claim saved_on(base, steps) >= steps[..taken].sum(step => step.saving)
+  claim if taken == steps.size or steps[taken].base < base {
+    saved_on(base, steps) == steps[..taken].sum(step => step.saving)
+  }
+
+  prove saved_on(base, steps[..taken]) == steps[..taken].sum(step => step.saving)
+  prove saved_on(base, steps) == saved_on(base, steps[..taken]) + saved_on(base, steps[taken..])
+}
+
+proof fn doubled_base_doubles_load(base: Int, gaps: [Int]) {
+  require base >= 1, every gap in gaps { 2 * base <= gap <= Int.max_value() }
+
+  claim load(2 * base, gaps) == 2 * load(base, gaps)
+
+  prove every gap in gaps { weight(2 * base, gap) == 2 * weight(base, gap) } by {
+    series.doubled_base_doubles_weight(base, gap)
+  }
+}
+
+proof fn beats_lower_bases(best: Trial, shortest: Int, gaps: [Int], base: Int) {
+  require 1 <= base <= shortest, every gap in gaps { shortest <= gap <= Int.max_value() }
+  require beats_range(best, gaps, shortest / 2, shortest)
+  decreases shortest - base
+
+  claim best.load * base <= load(base, gaps) * best.base
+
+  if base <= shortest / 2 {
+    doubled_base_doubles_load(base, gaps)
+    beats_lower_bases(best, shortest, gaps, 2 * base)
   }
 }

@@ -26,14 +26,23 @@ pub spec fn doublings(base: Int, gap: Int) -> Int {
 
 pub spec fn weight(base: Int, gap: Int) -> Int { lane_weight >> doublings(base, gap) }
 
+pub fn count_doublings(base: Int, gap: Int) -> Int {
+  require 1 <= base <= gap
+
+  claim result == doublings(base, gap)
+  claim 0 <= result <= 62
+
+  proof doublings_round(base, gap)
+  (gap / base).bit_width() - 1
+}
+
 pub fn weigh(base: Int, gap: Int) -> Int {
   require 1 <= base <= gap
 
   claim result == weight(base, gap)
   claim 1 <= result <= lane_weight
 
-  proof doublings_round(base, gap)
-  lane_weight >> ((gap / base).bit_width() - 1)
+  lane_weight >> count_doublings(base, gap)
 }
 
 pub proof fn doublings_round(base: Int, gap: Int) {
@@ -96,4 +105,27 @@ pub proof fn shorter_divides_longer(base: Int, shorter: Int, longer: Int) {
     if shorter > longer / 2 { rounds_to(base, shorter, longer) }
     shorter_divides_longer(base, shorter, longer / 2)
   }
+}
+
+// Doubling the base gives the same periods, in twice as many lanes.
+pub proof fn doubled_base_doubles_weight(base: Int, gap: Int) {
+  require 1 <= base, 2 * base <= gap <= Int.max_value()
+
+  claim doublings(base, gap) == doublings(2 * base, gap) + 1
+  claim weight(2 * base, gap) == 2 * weight(base, gap)
+
+  doublings_round(base, gap)
+  if 2 * base <= gap / 2 { doubled_base_doubles_weight(base, gap / 2) }
+}
+
+// Lowering the base by less than half gains a gap one more doubling, or none.
+pub proof fn lower_base_gains_one(base: Int, lower: Int, gap: Int) {
+  require 1 <= lower <= base <= gap <= Int.max_value(), base < 2 * lower
+
+  claim doublings(lower, gap)
+    == doublings(base, gap) + Int(lower <= (gap >> doublings(base, gap)) / 2)
+  claim (gap >> doublings(base, gap)) / 2 < base
+
+  doublings_round(base, gap)
+  if base <= gap / 2 { lower_base_gains_one(base, lower, gap / 2) }
 }

@@ -38,11 +38,17 @@ PlanError is Shown {
 }
 
 // Returns a cycle in which member i comes around at least once in every `gaps[i]` slots. It always
-// finds one if the shares, 1/gap each, total a half or less, and often when they total more.
+// finds one if the shares, 1/gap each, total a half or less, and often when they total more. Of
+// all the doubling series, it uses the one that leaves the largest share spare.
 pub fn plan(gaps: [Int]) -> Cycle fails PlanError {
   claim (fails :gap_below_one(_)) == not demand.are_valid(gaps)
   claim (fails :overloaded) == (demand.are_valid(gaps) and demand.exceeds_all_slots(gaps))
   claim if demand.are_valid(gaps) and demand.is_half_or_less(gaps) { succeeds }
+  claim if fails :not_found {
+    every base: Int { not bases.fits(base, gaps) }
+  }
+
+  claim if succeeds { bases.is_best(result.base(), gaps) }
   claim if succeeds { result.turns.size == gaps.size }
   claim if succeeds {
     every member, gap in gaps { result.turns[member].period <= gap }
