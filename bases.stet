@@ -23,7 +23,7 @@ pub spec fn is_best(base: Int, gaps: [Int]) -> Bool {
   }
 }
 
-// Returns the base that leaves the largest share spare, or none if the members fit on no base.
+// Returns the odd base that leaves the largest share spare, or none if the members fit on no base.
 pub fn choose(gaps: [Int]) -> Int? {
   require gaps.all(gap => gap >= 1)
 
@@ -41,7 +41,18 @@ pub fn choose(gaps: [Int]) -> Int? {
     beats_lower_bases(best, shortest, gaps, other)
   }
 
-  if best.load <= i128(best.base) * lane_weight { best.base } else { none }
+  if best.load > i128(best.base) * lane_weight { return none }
+
+  // Half the base gives the members the same periods, and lets a newcomer have a shorter one.
+  var base = best.base
+  while base % 2 == 0 {
+    invariant 1 <= base <= shortest and load(base, gaps) * best.base == best.load * base
+
+    proof doubled_base_doubles_load(base / 2, gaps)
+    base /= 2
+  }
+
+  base
 }
 
 // A base with the members' load on it. The share of the slots that they take is load / base.

@@ -88,10 +88,12 @@ pub fn Cycle.spare(self) -> List<Run> {
 // Returns how many of the cycle's `length` slots are spare.
 pub fn Cycle.spare_count(self) -> Int { @spare().sum(run => @length / run.period * run.count) }
 
-// Gives a newcomer a turn out of the spare slots, and returns its number. Nobody else's turn moves,
-// so this may find no room where a new plan for everyone would. The cycle may get longer.
+// Gives a newcomer a turn out of the spare slots, and returns its number. That takes a spare run
+// whose period is at most the gap. Nobody else's turn moves, so this may find no room where a new
+// plan for everyone would. The cycle may get longer.
 pub fn Cycle.admit(edit self, gap: Int) -> Size fails AdmitError {
   claim (fails :gap_below_one) == (gap < 1)
+  claim succeeds == (old self).spare().any(run => run.period <= gap)
   claim succeeds == (gap >= @base() and weight(@base(), gap) <= (old self).room())
   claim if fails { identical(self, old self) }
   claim if succeeds {

@@ -31,6 +31,7 @@ pub fn Pool.new(base: Int) -> Pool {
 pub fn Pool.deal(edit self, gap: Int) -> Turn? {
   claim @base == old @base
   claim (result is not none) == (gap >= @base and weight(@base, gap) <= (old self).room())
+  claim (result is not none) == (old self).has_turn_within(gap)
   claim if result is none { identical(self, old self) }
   claim if result is some(turn) {
     turn.period <= gap < 2 * turn.period and @room() == (old self).room() - weight(@base, gap)
@@ -84,6 +85,9 @@ pub fn Pool.deal(edit self, gap: Int) -> Turn? {
 // Returns the spare slots as at most 63 runs, the most frequent first.
 pub fn Pool.runs(self) -> List<Run> {
   claim every slot: Int { result.count(run => run.has(slot)) == @copies_of(slot) }
+  claim every gap: Int {
+    result.any(run => run.period <= gap) == @has_turn_within(gap)
+  }
 
   var runs = List<Run>()
   if @lanes_dealt < @base {
@@ -96,6 +100,10 @@ pub fn Pool.runs(self) -> List<Run> {
 // How many times the pool could give out this slot.
 pub spec fn Pool.copies_of(self, slot: Int) -> Int {
   Int(slot.floor_mod(@base) >= @lanes_dealt) + @halves.count(half => half.has(slot))
+}
+
+pub spec fn Pool.has_turn_within(self, gap: Int) -> Bool {
+  (@lanes_dealt < @base and @base <= gap) or any half in @halves { half.period <= gap }
 }
 
 // The weight of all the spare slots.

@@ -41,3 +41,15 @@ test "nobody waits longer than their gap" (small: [SmallGap]) {
   cycle = plan(gaps) catch _ { return }
   expect keeps_gaps(cycle, gaps)
 }
+
+test "a newcomer may come around more often than any member" {
+  var cycle = plan([8, 8])
+  expect cycle.admit(2) == 2
+  expect owners(cycle) == [0, 2, none, 2, 1, 2, none, 2]
+}
+
+test "a newcomer that the spare runs are too sparse for needs a new plan" {
+  var cycle = plan([25])
+  expect cycle.admit(10) fails :no_room
+  expect keeps_gaps(plan([25, 10]), [25, 10])
+}
