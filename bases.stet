@@ -25,7 +25,7 @@ pub spec fn is_best(base: Int, gaps: [Int]) -> Bool {
 
 // Returns the odd base that leaves the largest share spare, or none if the members fit on no base.
 pub fn choose(gaps: [Int]) -> Int? {
-  require gaps.all(gap => gap >= 1)
+  proved require demand.are_valid(gaps)
 
   claim if result is some(base) { fits(base, gaps) and is_best(base, gaps) }
   claim if result is none {
@@ -79,7 +79,7 @@ fn step_for(shortest: Int, gap: Int) -> Step {
 
 // Returns the steps from the highest base down.
 fn steps_below(shortest: Int, gaps: [Int]) -> List<Step> {
-  require shortest >= 1, gaps.all(gap => gap >= shortest)
+  proved require shortest >= 1, every gap in gaps { gap >= shortest }
 
   claim every step in result { shortest / 2 < step.base <= shortest }
   claim is_descending(result)
@@ -112,7 +112,7 @@ fn steps_below(shortest: Int, gaps: [Int]) -> List<Step> {
 
 // Returns the best of the bases above half of the shortest gap. A tie goes to the higher base.
 fn sweep(shortest: Int, gaps: [Int]) -> Trial {
-  require shortest >= 1, gaps.all(gap => gap >= shortest)
+  proved require shortest >= 1, every gap in gaps { gap >= shortest }
 
   claim shortest / 2 < result.base <= shortest and result.load == load(result.base, gaps)
   claim beats_range(result, gaps, shortest / 2, shortest)
@@ -145,7 +145,7 @@ fn sweep(shortest: Int, gaps: [Int]) -> Trial {
 }
 
 fn total_weight(base: Int, gaps: [Int]) -> i128 {
-  require base >= 1, gaps.all(gap => gap >= base)
+  proved require base >= 1, every gap in gaps { gap >= base }
 
   claim result == load(base, gaps)
   claim 0 <= result <= gaps.size * lane_weight

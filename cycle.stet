@@ -1,7 +1,7 @@
 // A schedule: who owns each slot, and which slots are spare.
 
 import ./pool { Pool, Run }
-import ./series { is_in_series, lane_weight, weight }
+import ./series { is_in_series, lane_weight, rounded, weight }
 import ./turn { Turn }
 
 type Period = Int where it >= 1
@@ -86,7 +86,14 @@ pub fn Cycle.spare(self) -> List<Run> {
 }
 
 // Returns how many of the cycle's `length` slots are spare.
-pub fn Cycle.spare_count(self) -> Int { @spare().sum(run => @length / run.period * run.count) }
+pub fn Cycle.spare_count(self) -> Int {
+  var total = 0
+  for run in @spare() {
+    total = total.checked_add(@length / run.period * run.count) else panic("spare runs overlap")
+  }
+
+  total
+}
 
 // Gives a newcomer a turn out of the spare slots, and returns its number. That takes a spare run
 // whose period is at most the gap. Nobody else's turn moves, so this may find no room where a new
@@ -100,7 +107,7 @@ pub fn Cycle.admit(edit self, gap: Int) -> Size fails AdmitError {
     result == old @turns.size and @turns.size == result + 1 and @turns[..result] == old @turns
   }
 
-  claim if succeeds { @turns[result].period <= gap < 2 * @turns[result].period }
+  claim if succeeds { @turns[result].period == rounded(@base(), gap) <= gap }
   claim if succeeds { @length == max(old @length, @turns[result].period) }
   claim if succeeds { @room() == (old self).room() - weight(@base(), gap) }
   claim @base() == (old self).base()
@@ -138,7 +145,13 @@ pub spec fn Cycle.room(self) -> Int { @pool.room() }
 pub proof fn repeats(cycle: Cycle, slot: Int) {
   claim cycle.owner(slot) == cycle.owner(slot.floor_mod(cycle.length))
 
-  prove every turn in cycle.turns { turn.has(slot) == turn.has(slot.floor_mod(cycle.length)) } by {
+  turns_repeat(cycle, slot)
+}
+
+pub proof fn turns_repeat(cycle: Cycle, slot: Int) {
+  claim every turn in cycle.turns {
+    slot.floor_mod(cycle.length).floor_mod(turn.period) == slot.floor_mod(turn.period)
+  } by {
     series.shorter_divides_longer(cycle.base(), turn.period, cycle.length)
     same_place(slot, turn.period, cycle.length)
   }

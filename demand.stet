@@ -30,7 +30,7 @@ pub spec fn is_half_or_less(gaps: [Int]) -> Bool {
 }
 
 pub fn is_overloaded(gaps: [Int]) -> Bool {
-  require gaps.all(gap => gap >= 1)
+  proved require are_valid(gaps)
 
   claim result == exceeds_all_slots(gaps)
 
@@ -59,7 +59,7 @@ type Share { needed: Integer, span: Integer }
 // Adding by halves keeps the factors of each product alike in size, which is far faster than adding
 // one share at a time. A stretch of equal gaps costs just one factor, so callers should sort them.
 fn total_share(gaps: [Int]) -> Share {
-  require gaps.all(gap => gap >= 1)
+  proved require are_valid(gaps)
   decreases gaps.size
 
   claim is_multiple_of_all(result.span.value(), gaps)

@@ -4,7 +4,7 @@
 // no more frequent than it has to be. So no two leftover halves have the same period, and together
 // they never add up to a turn that the pool lacks. That's why members can come in any order.
 
-import ./series { is_in_series, lane_weight, weight }
+import ./series { is_in_series, lane_weight, rounded, weight }
 import ./turn { Turn, split }
 
 // The spare slots are the lanes from `lanes_dealt` up, and the halves that splitting has left over.
@@ -34,7 +34,7 @@ pub fn Pool.deal(edit self, gap: Int) -> Turn? {
   claim (result is not none) == (old self).has_turn_within(gap)
   claim if result is none { identical(self, old self) }
   claim if result is some(turn) {
-    turn.period <= gap < 2 * turn.period and @room() == (old self).room() - weight(@base, gap)
+    turn.period == rounded(@base, gap) and @room() == (old self).room() - weight(@base, gap)
   }
 
   claim if result is some(turn) {

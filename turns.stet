@@ -7,10 +7,13 @@
 
 pub module
 
+must only panic explicitly
+
 import ./bases
 import ./cycle as cycles
 import ./demand
 import ./pool
+import ./series { rounded }
 import ./turn as turn_rules
 
 pub type Cycle = cycles.Cycle
@@ -62,7 +65,11 @@ pub fn plan(gaps: [Int]) -> Cycle fails PlanError {
   for member, gap in gaps {
     invariant cycle.base() == base and cycle.room() >= bases.load(base, gaps[member..])
     invariant cycle.turns.size == member
-    invariant every earlier in 0..member { cycle.turns[earlier].period <= gaps[earlier] }
+    invariant every earlier in 0..member {
+      cycle.turns[earlier].period == rounded(base, gaps[earlier])
+    }
+
+    invariant cycle.length == base or any other in gaps { cycle.length <= other }
 
     _ = cycle.admit(gap) catch _ { never }
   }

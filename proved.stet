@@ -1,0 +1,47 @@
+// The package's promises, put in terms of who owns each slot. This file is only here for its
+// proofs, and the package's users can't import it.
+
+import ./cycle as cycles
+import ./turns { Cycle, plan }
+
+// Write a planned cycle out as a table, and go round it from any slot. Every member comes up within
+// its gap, even if that means running past the end.
+pub proof fn nobody_waits_too_long(gaps: [Int], member: Int, start: Int) {
+  require 0 <= member < gaps.size
+
+  claim if plan(gaps) returns cycle { comes_within(cycle, member, start, gaps[member]) }
+
+  if plan(gaps) returns cycle { comes_within_period(cycle, member, start, gaps[member]) }
+}
+
+// An admitted newcomer has the same guarantee. Every slot that had an owner keeps it, and no other
+// slot goes to anyone but the newcomer.
+pub fn admitting_harms_nobody(edit cycle: Cycle, gap: Int, slot: Int) -> Size {
+  claim if succeeds { comes_within(cycle, result, slot, gap) }
+  claim if (old cycle).owner(slot) is some(member) { cycle.owner(slot) == member }
+  claim if succeeds and (old cycle).owner(slot) is none {
+    cycle.owner(slot) is none or cycle.owner(slot) == result
+  }
+
+  newcomer = cycle.admit(gap)
+  proof comes_within_period(cycle, newcomer, slot, gap)
+  newcomer
+}
+
+spec fn comes_within(cycle: Cycle, member: Int, start: Int, gap: Int) -> Bool {
+  any ahead in 0..gap {
+    cycle.owner((start + ahead).floor_mod(cycle.length)) == member
+  }
+}
+
+proof fn comes_within_period(cycle: Cycle, member: Int, start: Int, gap: Int) {
+  require 0 <= member < cycle.turns.size, cycle.turns[member].period <= gap
+
+  claim comes_within(cycle, member, start, gap)
+
+  turn = cycle.turns[member]
+  ahead = (turn.offset - start).floor_mod(turn.period)
+  prove (start + ahead).floor_mod(turn.period) == turn.offset
+  cycles.turns_repeat(cycle, start + ahead)
+  prove cycle.owner((start + ahead).floor_mod(cycle.length)) == member
+}
