@@ -1,0 +1,109 @@
+// Compares the package with a slow planner that tries every base on a written-out table.
+
+import turns { Cycle, plan }
+
+// A multiple of every gap and period up to 16.
+const span = 720_720
+
+type Gap = Int where 1 <= it <= 16
+
+fn round_down(gap: Int, base: Int) -> Int {
+  var period = base
+  while 2 * period <= gap { period *= 2 }
+  period
+}
+
+// Gives each member, most frequent first, the first empty slot and those a period apart from it.
+// Returns how many of `span` slots are left spare.
+fn deal_by_table(gaps: [Int], base: Int) -> Int? {
+  periods = gaps.map(gap => round_down(gap, base)).sorted()
+  length = periods.last() else base
+  var is_taken = List.filled(length, false)
+  for period in periods {
+    first = try is_taken.find(false)
+    for slot in first..length by period { is_taken[slot] = true }
+  }
+
+  is_taken.count(taken => not taken) * (span / length)
+}
+
+fn expect_same_as_model(gaps: [Int]) {
+  needed = gaps.sum(gap => span / gap)
+  if needed > span {
+    expect plan(gaps) fails :overloaded
+    return
+  }
+
+  bases = List.filled_by(gaps.min() else 1, i => i + 1)
+  most_spare = bases.filter_map(base => deal_by_table(gaps, base)).max() else {
+    expect 2 * needed > span
+    expect plan(gaps) fails :not_found
+    return
+  }
+
+  cycle = plan(gaps)
+  expect cycle.spare_count() * (span / cycle.length) == most_spare
+  expect_no_long_wait(cycle, gaps)
+}
+
+// Two laps include the wait across the end of the cycle.
+fn expect_no_long_wait(cycle: Cycle, gaps: [Int]) {
+  var last_turns = List.filled(gaps.size, -1)
+  for slot in 0..2 * cycle.length {
+    expect gaps.size.all_below(member => slot - last_turns[member] <= gaps[member])
+    if cycle.owner(slot % cycle.length) is some(member) { last_turns[member] = slot }
+  }
+
+  expect not last_turns.has(-1)
+}
+
+test "every group of four members with gaps up to 16" {
+  for a in 1..=16 {
+    for b in a..=16 {
+      for c in b..=16 {
+        for d in c..=16 { expect_same_as_model([c, a, d, b]) }
+      }
+    }
+  }
+}
+
+test "any group, as it grows" (drawn: [Gap]) {
+  gaps = drawn.map(gap => Int(gap))
+  for size in 0..=gaps.size { expect_same_as_model(gaps[..size]) }
+}
+
+test "newcomers get in when a spare run is frequent enough, and disturb nobody" (
+  drawn: [Gap],
+  founders: u8,
+) {
+  var gaps = drawn.first_items(founders % 4).map(gap => Int(gap))
+  var cycle = plan(gaps) catch _ { return }
+  for gap in drawn[gaps.size..] {
+    before = List.filled_by(32, slot => cycle.owner(slot))
+    has_room = cycle.spare().any(run => run.period <= gap)
+    newcomer = cycle.admit(gap) catch :no_room {
+      expect not has_room
+      continue
+    }
+
+    gaps.push(gap)
+    expect has_room and newcomer == gaps.size - 1
+    for slot, owner in before { expect owner is none or cycle.owner(slot) == owner }
+    expect_no_long_wait(cycle, gaps)
+  }
+}
+
+test "shares that total exactly a half get a schedule" {
+  gaps: List<Int> = each([2], [3, 7, 42], [3, 7, 43, 1806], List.filled(31, 63) + [126])
+  expect_no_long_wait(plan(gaps), gaps)
+}
+
+test "any Ints get an answer, and a cycle agrees with itself at any slot" (gaps: [Int], slot: Int) {
+  cycle = plan(gaps) catch _ { return }
+  for member, turn in cycle.turns {
+    expect turn.period <= gaps[member] and cycle.owner(turn.offset) == member
+  }
+
+  expect cycle.spare().any(run => run.has(slot)) == (cycle.owner(slot) is none)
+  expect cycle.spare_count() == cycle.length - cycle.turns.sum(turn => cycle.length / turn.period)
+}
