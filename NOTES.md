@@ -11,3 +11,11 @@
 4. If the members' shares total half the slots or less, they get a schedule.
 5. I'm told that demand exceeds all slots exactly when it does, however narrowly. Finding no schedule is a different answer.
 6. A newcomer never moves or takes anyone else's turn.
+
+## Other rules
+- With no members, the plan is a cycle of one spare slot.
+- A gap below 1 is reported before too much demand, and the first such member is named.
+- The same gaps in the same order always give the same cycle. Another order gives the same periods, but may give other offsets.
+- If two series leave the same share spare, the one with the longer shortest period wins.
+- A newcomer's gap is rounded down to the cycle's own series, which starts at an odd number. So a cycle of periods 6 and 12 may admit a gap of 3, but never a gap of 2.
+- Members can't leave. To drop one, plan again.

@@ -53,3 +53,8 @@ test "a newcomer that the spare runs are too sparse for needs a new plan" {
   expect cycle.admit(10) fails :no_room
   expect keeps_gaps(plan([25, 10]), [25, 10])
 }
+
+// Periods of 3 and 6 would leave half the slots spare too.
+test "of two series that leave as much spare, the longer shortest period wins" {
+  expect plan([4, 7]).turns.map(turn => turn.period) == [4, 4]
+}
