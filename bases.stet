@@ -41,7 +41,11 @@ pub fn choose(gaps: [Int]) -> Int? {
     beats_lower_bases(best, shortest, gaps, other)
   }
 
-  if best.load > i128(best.base) * lane_weight { return none }
+  if best.load > i128(best.base) * lane_weight {
+    // If the smallest share is more than all the slots, so is every other.
+    prove every other in 1..=shortest { load(other, gaps) > other * lane_weight }
+    return none
+  }
 
   // Half the base gives the members the same periods, and lets a newcomer have a shorter one.
   var base = best.base
@@ -89,7 +93,6 @@ fn steps_below(shortest: Int, gaps: [Int]) -> List<Step> {
 
   var steps = List<Step>()
   for at, gap in gaps {
-    invariant every step in steps { shortest / 2 < step.base <= shortest }
     invariant every base in shortest / 2 + 1..=shortest {
       load(base, gaps[..at]) == load(shortest, gaps[..at]) - saved_on(base, steps)
     }
@@ -122,6 +125,8 @@ fn sweep(shortest: Int, gaps: [Int]) -> Trial {
   for at, step in steps {
     invariant trial.base == if at == 0 { shortest } else { steps[at - 1].base }
     invariant trial.load == load(shortest, gaps) - steps[..at].sum(done => done.saving)
+
+    // Partway through steps that tie, a trial's load is too high, but it's never too low.
     invariant shortest / 2 < best.base <= shortest and best.load >= load(best.base, gaps)
     invariant best.load * trial.base <= trial.load * best.base
     invariant beats_range(best, gaps, trial.base, shortest)
@@ -136,9 +141,7 @@ fn sweep(shortest: Int, gaps: [Int]) -> Trial {
     if trial.takes_less_than(best) { best = trial }
   }
 
-  prove every base in shortest / 2 + 1..=trial.base { load(base, gaps) == trial.load } by {
-    saved_between(steps, steps.size, base)
-  }
+  prove every base in shortest / 2 + 1..=trial.base { load(base, gaps) == trial.load }
 
   prove beats_range(best, gaps, shortest / 2, shortest)
   best
@@ -179,7 +182,6 @@ proof fn rounding_at_most_doubles(base: Int, gaps: [Int], span: Int) {
   if gaps.last() is some(last) {
     rounding_at_most_doubles(base, gaps[..gaps.size - 1], span)
     series.doublings_round(base, last)
-    prove weight(base, last) * last <= 2 * base * lane_weight
     prove weight(base, last) * span <= 2 * (span / last) * base * lane_weight
   }
 }
@@ -208,9 +210,6 @@ proof fn saved_between(steps: [Step], taken: Int, base: Int) {
   claim if taken == steps.size or steps[taken].base < base {
     saved_on(base, steps) == steps[..taken].sum(step => step.saving)
   }
-
-  prove saved_on(base, steps[..taken]) == steps[..taken].sum(step => step.saving)
-  prove saved_on(base, steps) == saved_on(base, steps[..taken]) + saved_on(base, steps[taken..])
 }
 
 proof fn doubled_base_doubles_load(base: Int, gaps: [Int]) {

@@ -61,11 +61,7 @@ pub fn Cycle.owner(self, slot: Int) -> Size? {
   claim (result is none) == not is_taken(@turns, slot)
   claim every member, turn in @turns { (result == member) == turn.has(slot) }
 
-  for at, period in @periods_in_use {
-    invariant every turn in @turns {
-      not (turn.has(slot) and @periods_in_use[..at].has(turn.period))
-    }
-
+  for period in @periods_in_use {
     turn = Turn { offset: slot.floor_mod(period), period }
     if @member_by_turn.get(turn) is some(member) {
       prove @turns[member].has(slot) and has_one_owner_at_most(@turns, slot)
@@ -153,14 +149,5 @@ pub proof fn turns_repeat(cycle: Cycle, slot: Int) {
     slot.floor_mod(cycle.length).floor_mod(turn.period) == slot.floor_mod(turn.period)
   } by {
     series.shorter_divides_longer(cycle.base(), turn.period, cycle.length)
-    same_place(slot, turn.period, cycle.length)
   }
-}
-
-proof fn same_place(slot: Int, period: Int, length: Int) {
-  require 1 <= period <= length, length % period == 0
-
-  claim slot.floor_mod(length).floor_mod(period) == slot.floor_mod(period)
-
-  prove slot == slot.floor_div(length) * (length / period) * period + slot.floor_mod(length)
 }

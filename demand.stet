@@ -90,11 +90,7 @@ pub proof fn common_span_is_multiple(gaps: [Int]) {
 
   claim is_multiple_of_all(common_span(gaps), gaps)
 
-  if gaps.last() is some(last) {
-    others = gaps[..gaps.size - 1]
-    common_span_is_multiple(others)
-    scaling_span(others, common_span(others), last)
-  }
+  if not gaps.is_empty() { common_span_is_multiple(gaps[..gaps.size - 1]) }
 }
 
 proof fn scaling_span(gaps: [Int], span: Int, factor: Int) {
@@ -102,12 +98,6 @@ proof fn scaling_span(gaps: [Int], span: Int, factor: Int) {
 
   claim is_multiple_of_all(span * factor, gaps)
   claim slots_needed(gaps, span * factor) == slots_needed(gaps, span) * factor
-
-  prove every gap in gaps {
-    span * factor % gap == 0 and span * factor / gap == span / gap * factor
-  } by {
-    division_is_unique(span * factor, gap, span / gap * factor, 0)
-  }
 
   sum_scaled(gaps, factor, gap => span / max(gap, 1), gap => span * factor / max(gap, 1))
 }

@@ -43,5 +43,4 @@ proof fn comes_within_period(cycle: Cycle, member: Int, start: Int, gap: Int) {
   ahead = (turn.offset - start).floor_mod(turn.period)
   prove (start + ahead).floor_mod(turn.period) == turn.offset
   cycles.turns_repeat(cycle, start + ahead)
-  prove cycle.owner((start + ahead).floor_mod(cycle.length)) == member
 }

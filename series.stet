@@ -92,7 +92,6 @@ pub proof fn too_long_weighs_half(base: Int, gap: Int, period: Int) {
   claim doublings(base, gap) < doublings(base, period)
   claim 2 * weight(base, period) <= weight(base, gap)
 
-  doublings_round(base, period)
   if base <= gap / 2 { too_long_weighs_half(base, gap / 2, period / 2) }
 }
 
@@ -126,6 +125,5 @@ pub proof fn lower_base_gains_one(base: Int, lower: Int, gap: Int) {
     == doublings(base, gap) + Int(lower <= (gap >> doublings(base, gap)) / 2)
   claim (gap >> doublings(base, gap)) / 2 < base
 
-  doublings_round(base, gap)
   if base <= gap / 2 { lower_base_gains_one(base, lower, gap / 2) }
 }
