@@ -54,8 +54,17 @@ pub fn plan(gaps: [Int]) -> Cycle fails PlanError {
   claim if succeeds { bases.is_best(result.base(), gaps) }
   claim if succeeds { result.turns.size == gaps.size }
   claim if succeeds {
-    every member, gap in gaps { result.turns[member].period <= gap }
+    every member, gap in gaps {
+      result.turns[member].period == rounded(result.base(), gap) <= gap
+    }
   }
+
+  claim if succeeds {
+    result.length == 1 or any gap in gaps { result.length <= gap }
+  }
+
+  claim terminates
+  claim never panics except ["deep recursion"]
 
   if gaps.find_where(gap => gap < 1) is some(member) { fail :gap_below_one(member) }
   if demand.is_overloaded(gaps) { fail :overloaded }
