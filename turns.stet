@@ -45,6 +45,10 @@ PlanError is Shown {
 // all the doubling series, it uses the one that leaves the largest share spare.
 pub fn plan(gaps: [Int]) -> Cycle fails PlanError {
   claim (fails :gap_below_one(_)) == not demand.are_valid(gaps)
+  claim if fails :gap_below_one(member) {
+    member < gaps.size and gaps[member] < 1 and demand.are_valid(gaps[..member])
+  }
+
   claim (fails :overloaded) == (demand.are_valid(gaps) and demand.exceeds_all_slots(gaps))
   claim if demand.are_valid(gaps) and demand.is_half_or_less(gaps) { succeeds }
   claim if fails :not_found {

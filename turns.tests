@@ -32,6 +32,12 @@ test "a gap below 1 is reported before anything else" {
   expect plan([1, 1, each(0, -3, Int.min_value()), 0]) fails :gap_below_one(2)
 }
 
+test "the first gap below 1 is named, and not the lowest or the last" {
+  expect plan([0, 7, -9, 0]) fails :gap_below_one(0)
+  expect plan([7, 1, -1]) fails :gap_below_one(2)
+  expect plan(List.filled(1000, 5000) + [-1, 7, -9, 0]) fails :gap_below_one(1000)
+}
+
 test "the check of the gaps notices a wait across the end" { expect not keeps_gaps(plan([4]), [3]) }
 
 type SmallGap = Int where 1 <= it <= 60
