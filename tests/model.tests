@@ -27,6 +27,38 @@ fn deal_by_table(gaps: [Int], base: Int) -> Int? {
   is_taken.count(taken => not taken) * (span / length)
 }
 
+data Choice { base: Int, spare: Int }
+
+// Of the bases that leave most spare, it takes those with the longest shortest period. They give
+// the same periods, and the lowest of them is where their series starts.
+fn choose_by_table(gaps: [Int]) -> Choice? {
+  shortest = gaps.min() else 1
+  bases = List.filled_by(shortest, i => i + 1)
+  choices = bases.filter_map(base => Choice { base, spare: try deal_by_table(gaps, base) })
+  choices.max_by(choice => (choice.spare, round_down(shortest, choice.base), -choice.base))
+}
+
+// Whether a walk round the cycle finds some slot, and all that are a period apart from it, empty.
+fn has_empty_turn(cycle: Cycle, period: Int) -> Bool {
+  period.any_below(offset => cycle.length.all_below(lap => {
+    cycle.owner(offset + lap * period) is none
+  }))
+}
+
+// Offers the cycle a newcomer, and returns whether it got in.
+fn admit_like_model(edit cycle: Cycle, base: Int, gap: Int) -> Bool {
+  period = round_down(gap, base)
+  if period > gap or not has_empty_turn(cycle, period) {
+    expect cycle.admit(gap) fails :no_room
+    return false
+  }
+
+  newcomer = cycle.turns.size
+  expect cycle.admit(gap) == newcomer
+  expect cycle.turns[newcomer].period == period
+  true
+}
+
 fn expect_same_as_model(gaps: [Int]) {
   needed = gaps.sum(gap => span / gap)
   if needed > span {
@@ -34,16 +66,20 @@ fn expect_same_as_model(gaps: [Int]) {
     return
   }
 
-  bases = List.filled_by(gaps.min() else 1, i => i + 1)
-  most_spare = bases.filter_map(base => deal_by_table(gaps, base)).max() else {
+  best = choose_by_table(gaps) else {
     expect 2 * needed > span
     expect plan(gaps) fails :not_found
     return
   }
 
   cycle = plan(gaps)
-  expect cycle.spare_count() * (span / cycle.length) == most_spare
+  expect cycle.spare_count() * (span / cycle.length) == best.spare
+  expect cycle.turns.map(turn => turn.period) == gaps.map(gap => round_down(gap, best.base))
   expect_no_long_wait(cycle, gaps)
+  for gap in 1..=16 {
+    var joined = copy cycle
+    _ = admit_like_model(edit joined, best.base, gap)
+  }
 }
 
 // Two laps include the wait across the end of the cycle.
@@ -67,6 +103,17 @@ test "every group of four members with gaps up to 16" {
   }
 }
 
+// The slow planner sorts the gaps, so their order can't change its periods.
+test "every group of up to three members, in every order" {
+  for a in 1..=16 {
+    expect_same_as_model([a])
+    for b in 1..=16 {
+      expect_same_as_model([a, b])
+      for c in 1..=16 { expect_same_as_model([a, b, c]) }
+    }
+  }
+}
+
 test "any group, as it grows" (drawn: [Gap]) {
   gaps = drawn.map(gap => Int(gap))
   for size in 0..=gaps.size { expect_same_as_model(gaps[..size]) }
@@ -78,16 +125,13 @@ test "newcomers get in when a spare run is frequent enough, and disturb nobody" 
 ) {
   var gaps = drawn.first_items(founders % 4).map(gap => Int(gap))
   var cycle = plan(gaps) catch _ { return }
+  best = choose_by_table(gaps) else panic("the slow planner found no schedule")
   for gap in drawn[gaps.size..] {
     before = List.filled_by(32, slot => cycle.owner(slot))
     has_room = cycle.spare().any(run => run.period <= gap)
-    newcomer = cycle.admit(gap) catch :no_room {
-      expect not has_room
-      continue
-    }
-
-    gaps.push(gap)
-    expect has_room and newcomer == gaps.size - 1
+    expect admit_like_model(edit cycle, best.base, gap) == has_room
+    if has_room { gaps.push(gap) }
+    expect cycle.turns.size == gaps.size
     for slot, owner in before { expect owner is none or cycle.owner(slot) == owner }
     expect_no_long_wait(cycle, gaps)
   }
