@@ -6,7 +6,7 @@
 // finds the best of all bases, however long the gaps are.
 
 import ./demand
-import ./series { count_doublings, lane_weight, weigh, weight }
+import ./series { count_doublings, lane_weight, rounded, weigh, weight }
 
 // The total weight of the members on a base.
 pub spec fn load(base: Int, gaps: [Int]) -> Int { gaps.sum(gap => weight(base, gap)) }
@@ -23,11 +23,22 @@ pub spec fn is_best(base: Int, gaps: [Int]) -> Bool {
   }
 }
 
+// Whether no base that takes the same share would give the shortest gap a longer period.
+pub spec fn wins_ties(base: Int, gaps: [Int]) -> Bool {
+  shortest = gaps.min() else return base == 1
+  every other in 1..=shortest {
+    if load(base, gaps) * other == load(other, gaps) * base {
+      rounded(other, shortest) <= rounded(base, shortest)
+    }
+  }
+}
+
 // Returns the odd base that leaves the largest share spare, or none if the members fit on no base.
 pub fn choose(gaps: [Int]) -> Int? {
   proved require demand.are_valid(gaps)
 
   claim if result is some(base) { fits(base, gaps) and is_best(base, gaps) }
+  claim if result is some(base) { base % 2 == 1 and wins_ties(base, gaps) }
   claim if result is none {
     every base: Int { not fits(base, gaps) }
   }
@@ -51,9 +62,19 @@ pub fn choose(gaps: [Int]) -> Int? {
   var base = best.base
   while base % 2 == 0 {
     invariant 1 <= base <= shortest and load(base, gaps) * best.base == best.load * base
+    invariant rounded(base, shortest) == best.base
 
     proof doubled_base_doubles_load(base / 2, gaps)
+    proof series.doubled_base_doubles_weight(base / 2, shortest)
     base /= 2
+  }
+
+  prove every other in 1..=shortest {
+    if load(base, gaps) * other == load(other, gaps) * base {
+      rounded(other, shortest) <= best.base
+    }
+  } by {
+    beats_lower_bases(best, shortest, gaps, other)
   }
 
   base
@@ -128,7 +149,7 @@ fn sweep(shortest: Int, gaps: [Int]) -> Trial {
 
     // Partway through steps that tie, a trial's load is too high, but it's never too low.
     invariant shortest / 2 < best.base <= shortest and best.load >= load(best.base, gaps)
-    invariant best.load * trial.base <= trial.load * best.base
+    invariant best.load * trial.base <= trial.load * best.base and trial.base <= best.base
     invariant beats_range(best, gaps, trial.base, shortest)
 
     prove every base in step.base + 1..=trial.base { load(base, gaps) == trial.load } by {
@@ -138,7 +159,10 @@ fn sweep(shortest: Int, gaps: [Int]) -> Trial {
     prove beats_range(best, gaps, step.base, shortest)
     proof saved_between(steps, at + 1, step.base)
     trial = Trial { base: step.base, load: trial.load - step.saving }
-    if trial.takes_less_than(best) { best = trial }
+    if trial.takes_less_than(best) {
+      proof smaller_share_beats_range(trial, best, gaps, step.base, shortest)
+      best = trial
+    }
   }
 
   prove every base in shortest / 2 + 1..=trial.base { load(base, gaps) == trial.load }
@@ -196,9 +220,23 @@ spec fn saved_on(base: Int, steps: [Step]) -> Int {
   steps.sum(step => if base <= step.base { step.saving } else { 0 })
 }
 
-// Whether a trial takes no larger a share than any base that's above `low` and at most `high`.
+// Whether a trial takes no larger a share than any base that's above `low` and at most `high`, and
+// a smaller share than those of them that are above its own.
 spec fn beats_range(trial: Trial, gaps: [Int], low: Int, high: Int) -> Bool {
-  every base in low + 1..=high { trial.load * base <= load(base, gaps) * trial.base }
+  every base in low + 1..=high {
+    trial.load * base + Int(base > trial.base) <= load(base, gaps) * trial.base
+  }
+}
+
+proof fn smaller_share_beats_range(better: Trial, trial: Trial, gaps: [Int], low: Int, high: Int) {
+  require low >= 0, beats_range(trial, gaps, low, high)
+  require better.load * trial.base < trial.load * better.base
+
+  claim beats_range(better, gaps, low, high)
+
+  prove every base in low + 1..=high { better.load * base < load(base, gaps) * better.base } by {
+    prove trial.load * base <= load(base, gaps) * trial.base
+  }
 }
 
 // A base has the savings of the steps that were taken to reach it, and of any others that tie.
@@ -228,8 +266,10 @@ proof fn beats_lower_bases(best: Trial, shortest: Int, gaps: [Int], base: Int) {
   decreases shortest - base
 
   claim best.load * base <= load(base, gaps) * best.base
+  claim if rounded(base, shortest) > best.base { best.load * base < load(base, gaps) * best.base }
 
   if base <= shortest / 2 {
+    series.doubled_base_doubles_weight(base, shortest)
     doubled_base_doubles_load(base, gaps)
     beats_lower_bases(best, shortest, gaps, 2 * base)
   }

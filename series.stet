@@ -111,6 +111,7 @@ pub proof fn doubled_base_doubles_weight(base: Int, gap: Int) {
   require 1 <= base, 2 * base <= gap <= Int.max_value()
 
   claim doublings(base, gap) == doublings(2 * base, gap) + 1
+  claim rounded(2 * base, gap) == rounded(base, gap)
   claim weight(2 * base, gap) == 2 * weight(base, gap)
 
   doublings_round(base, gap)
