@@ -33,12 +33,15 @@ pub spec fn wins_ties(base: Int, gaps: [Int]) -> Bool {
   }
 }
 
+pub spec fn is_chosen(base: Int, gaps: [Int]) -> Bool {
+  base % 2 == 1 and fits(base, gaps) and is_best(base, gaps) and wins_ties(base, gaps)
+}
+
 // Returns the odd base that leaves the largest share spare, or none if the members fit on no base.
 pub fn choose(gaps: [Int]) -> Int? {
   proved require demand.are_valid(gaps)
 
-  claim if result is some(base) { fits(base, gaps) and is_best(base, gaps) }
-  claim if result is some(base) { base % 2 == 1 and wins_ties(base, gaps) }
+  claim if result is some(base) { is_chosen(base, gaps) }
   claim if result is none {
     every base: Int { not fits(base, gaps) }
   }
@@ -273,4 +276,25 @@ proof fn beats_lower_bases(best: Trial, shortest: Int, gaps: [Int], base: Int) {
     doubled_base_doubles_load(base, gaps)
     beats_lower_bases(best, shortest, gaps, 2 * base)
   }
+}
+
+pub proof fn fits_in_any_order(gaps: [Int], reordered: [Int], base: Int) {
+  require is_permutation(gaps, reordered)
+
+  claim load(base, gaps) == load(base, reordered)
+  claim fits(base, gaps) == fits(base, reordered)
+}
+
+// The rules leave no freedom in the choice, and none of them looks at the order of the gaps.
+pub proof fn chosen_in_any_order(gaps: [Int], reordered: [Int], a: Int, b: Int) {
+  require is_permutation(gaps, reordered), is_chosen(a, gaps), is_chosen(b, reordered)
+
+  claim a == b
+
+  fits_in_any_order(gaps, reordered, a)
+  fits_in_any_order(gaps, reordered, b)
+  permutation_has_same_items(gaps, reordered)
+  prove gaps.min() == reordered.min()
+  prove load(a, gaps) * b == load(b, gaps) * a
+  if gaps.min() is some(shortest) { series.odd_bases_never_meet(a, b, shortest) }
 }

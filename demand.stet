@@ -123,3 +123,17 @@ proof fn rounding_loses_little(gaps: [Int], units: Int, span: Int) {
     prove units / last * span <= span / last * units <= (units / last + 1) * span
   }
 }
+
+pub proof fn exceeds_in_any_order(gaps: [Int], reordered: [Int]) {
+  require is_permutation(gaps, reordered)
+
+  claim are_valid(gaps) == are_valid(reordered)
+  claim if are_valid(gaps) { exceeds_all_slots(gaps) == exceeds_all_slots(reordered) }
+
+  permutation_has_same_items(gaps, reordered)
+  if are_valid(gaps) {
+    common_span_is_multiple(gaps)
+    common_span_is_multiple(reordered)
+    spans_agree(gaps, common_span(gaps), common_span(reordered))
+  }
+}

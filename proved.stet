@@ -1,7 +1,9 @@
 // The package's promises, put in terms of who owns each slot. This file is only here for its
 // proofs, and the package's users can't import it.
 
+import ./bases
 import ./cycle as cycles
+import ./demand
 import ./turns { Cycle, plan }
 
 // Write a planned cycle out as a table, and go round it from any slot. Every member comes up within
@@ -26,6 +28,30 @@ pub fn admitting_harms_nobody(edit cycle: Cycle, gap: Int, slot: Int) -> Size {
   newcomer = cycle.admit(gap)
   proof comes_within_period(cycle, newcomer, slot, gap)
   newcomer
+}
+
+// Another order of the gaps gets the same kind of answer. If that's a cycle, it has the same
+// series, and each gap has the same period.
+pub proof fn order_changes_no_period(gaps: [Int], reordered: [Int]) {
+  require is_permutation(gaps, reordered)
+
+  claim (plan(gaps) succeeds) == (plan(reordered) succeeds)
+  claim (plan(gaps) fails :overloaded) == (plan(reordered) fails :overloaded)
+  claim (plan(gaps) fails :not_found) == (plan(reordered) fails :not_found)
+  claim if plan(gaps) returns a and plan(reordered) returns b {
+    a.base() == b.base() and every i, gap in gaps {
+      every j, other in reordered { gap != other or a.turns[i].period == b.turns[j].period }
+    }
+  }
+
+  demand.exceeds_in_any_order(gaps, reordered)
+  if plan(gaps) returns a { bases.fits_in_any_order(gaps, reordered, a.base()) }
+  if plan(reordered) returns b {
+    bases.fits_in_any_order(gaps, reordered, b.base())
+    if plan(gaps) returns a {
+      bases.chosen_in_any_order(gaps, reordered, a.base(), b.base())
+    }
+  }
 }
 
 spec fn comes_within(cycle: Cycle, member: Int, start: Int, gap: Int) -> Bool {

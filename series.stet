@@ -128,3 +128,12 @@ pub proof fn lower_base_gains_one(base: Int, lower: Int, gap: Int) {
 
   if base <= gap / 2 { lower_base_gains_one(base, lower, gap / 2) }
 }
+
+// Series that start at different odd numbers have no period in common.
+pub proof fn odd_bases_never_meet(a: Int, b: Int, gap: Int) {
+  require 1 <= a <= gap, 1 <= b <= gap, a % 2 == 1, b % 2 == 1
+
+  claim if rounded(a, gap) == rounded(b, gap) { a == b }
+
+  if max(a, b) <= gap / 2 { odd_bases_never_meet(a, b, gap / 2) }
+}

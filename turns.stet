@@ -55,11 +55,7 @@ pub fn plan(gaps: [Int]) -> Cycle fails PlanError {
     every base: Int { not bases.fits(base, gaps) }
   }
 
-  claim if succeeds {
-    bases.is_best(result.base(), gaps) and bases.wins_ties(result.base(), gaps)
-  }
-
-  claim if succeeds { result.base() % 2 == 1 }
+  claim if succeeds { bases.is_chosen(result.base(), gaps) }
   claim if succeeds { result.turns.size == gaps.size }
   claim if succeeds {
     every member, gap in gaps {
