@@ -1,6 +1,6 @@
 // A schedule: who owns each slot, and which slots are spare.
 
-import ./pool { Pool, Run }
+import ./pool { Pool, Run, are_most_frequent_first }
 import ./series { is_in_series, lane_weight, rounded, weight }
 import ./turn { Turn }
 
@@ -77,6 +77,8 @@ pub fn Cycle.spare(self) -> List<Run> {
   claim every slot: Int {
     result.count(run => run.has(slot)) == Int(@owner(slot) is none)
   }
+
+  claim result.size <= 63 and are_most_frequent_first(result)
 
   @pool.runs()
 }

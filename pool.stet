@@ -4,7 +4,7 @@
 // no more frequent than it has to be. So no two leftover halves have the same period, and together
 // they never add up to a turn that the pool lacks. That's why members can come in any order.
 
-import ./series { is_in_series, lane_weight, rounded, weight }
+import ./series { doublings, is_in_series, lane_weight, rounded, weight }
 import ./turn { Turn, split }
 
 // The spare slots are the lanes from `lanes_dealt` up, and the halves that splitting has left over.
@@ -89,6 +89,9 @@ pub fn Pool.runs(self) -> List<Run> {
     result.any(run => run.period <= gap) == @has_turn_within(gap)
   }
 
+  claim result.size <= 63 and are_most_frequent_first(result)
+
+  proof halves_are_few(@base, @halves, @base)
   var runs = List<Run>()
   if @lanes_dealt < @base {
     runs.push(Run { offset: @lanes_dealt, count: @base - @lanes_dealt, period: @base })
@@ -111,6 +114,12 @@ pub spec fn Pool.room(self) -> Int {
   (@base - @lanes_dealt) * lane_weight + @halves.sum(half => weight(@base, half.period))
 }
 
+pub spec fn are_most_frequent_first(runs: [Run]) -> Bool {
+  every i in 0..runs.size {
+    every j in 0..i { runs[j].period < runs[i].period }
+  }
+}
+
 spec fn are_rising_halves(base: Int, halves: [Turn]) -> Bool {
   (every half in halves { half.period > base and is_in_series(base, half.period) })
     and every i in 0..halves.size {
@@ -129,5 +138,19 @@ proof fn halves_fall_short(base: Int, halves: [Turn], gap: Int) {
   if halves.first() is some(first) {
     series.too_long_weighs_half(base, gap, first.period)
     halves_fall_short(base, halves[1..], first.period)
+  }
+}
+
+// Each half takes at least one more doubling, and an Int only has room for 62.
+proof fn halves_are_few(base: Int, halves: [Turn], gap: Int) {
+  require 1 <= base <= gap <= Int.max_value(), are_rising_halves(base, halves)
+  require every half in halves { half.period > gap }
+
+  claim doublings(base, gap) + halves.size <= 62
+
+  series.doublings_round(base, gap)
+  if halves.first() is some(first) {
+    series.too_long_weighs_half(base, gap, first.period)
+    halves_are_few(base, halves[1..], first.period)
   }
 }

@@ -48,6 +48,13 @@ test "nobody waits longer than their gap" (small: [SmallGap]) {
   expect keeps_gaps(cycle, gaps)
 }
 
+test "the longest gap leaves a spare run of every period, the most frequent first" {
+  var cycle = plan([])
+  _ = cycle.admit(Int.max_value())
+  expect cycle.spare().map(run => run.period) == List.filled_by(62, i => 2 << i)
+  expect cycle.spare_count() == (1 << 62) - 1
+}
+
 test "a newcomer may come around more often than any member" {
   var cycle = plan([8, 8])
   expect cycle.admit(2) == 2
