@@ -1,6 +1,7 @@
 // A schedule: who owns each slot, and which slots are spare.
 
-import ./pool { Pool, Run, are_most_frequent_first }
+import ./pool { Pool }
+import ./run { Run, are_most_frequent_first, runs_add_up }
 import ./series { is_in_series, lane_weight, rounded, weight }
 import ./turn { Turn }
 
@@ -28,6 +29,7 @@ pub type Cycle {
   }
   claim every turn, member in @member_by_turn { member < @turns.size and @turns[member] == turn }
   claim is_in_series(@pool.base, @length)
+  claim @pool.has_no_period_over(@length)
   claim every turn in @turns {
     turn.period <= @length and is_in_series(@pool.base, turn.period)
   }
@@ -79,15 +81,29 @@ pub fn Cycle.spare(self) -> List<Run> {
   }
 
   claim result.size <= 63 and are_most_frequent_first(result)
+  claim every run in result { @length % run.period == 0 } by {
+    series.shorter_divides_longer(@base(), run.period, @length)
+  }
 
   @pool.runs()
 }
 
 // Returns how many of the cycle's `length` slots are spare.
 pub fn Cycle.spare_count(self) -> Int {
+  claim result == range_list(0, @length).count(slot => @owner(slot) is none)
+  claim never panics
+
+  runs = @spare()
+  proof runs_add_up(runs, @length)
+  prove runs.sum(run => run.slots_in(@length))
+    == range_list(0, @length).count(slot => @owner(slot) is none)
+
   var total = 0
-  for run in @spare() {
-    total = total.checked_add(@length / run.period * run.count) else panic("spare runs overlap")
+  for at, run in runs {
+    invariant total == runs[..at].sum(done => done.slots_in(@length))
+
+    prove total + run.slots_in(@length) <= @length
+    total += @length / run.period * run.count
   }
 
   total

@@ -4,6 +4,7 @@
 // no more frequent than it has to be. So no two leftover halves have the same period, and together
 // they never add up to a turn that the pool lacks. That's why members can come in any order.
 
+import ./run { Run, are_most_frequent_first }
 import ./series { doublings, is_in_series, lane_weight, rounded, weight }
 import ./turn { Turn, split }
 
@@ -12,17 +13,12 @@ pub type Pool { pub readonly base: Int, lanes_dealt: Int, halves: List<Turn> }
   where 1 <= base, 0 <= lanes_dealt <= base
   claim are_rising_halves(@base, @halves)
 
-// `count` slots in a row from `offset`, which come again every `period` slots.
-pub data Run { offset: Int, count: Int, period: Int }
-  where 0 <= offset < period, 1 <= count <= period - offset
-
-pub fn Run.has(self, slot: Int) -> Bool { @offset <= slot.floor_mod(@period) < @offset + @count }
-
 pub fn Pool.new(base: Int) -> Pool {
   require base >= 1
 
   claim result.base == base and result.room() == base * lane_weight
   claim every slot: Int { result.copies_of(slot) == 1 }
+  claim result.has_no_period_over(base)
 
   Pool { base, lanes_dealt: 0, halves: [] }
 }
@@ -40,6 +36,14 @@ pub fn Pool.deal(edit self, gap: Int) -> Turn? {
   claim if result is some(turn) {
     every slot: Int {
       @copies_of(slot) + Int(turn.has(slot)) == (old self).copies_of(slot)
+    }
+  }
+
+  claim if result is some(turn) {
+    every longest: Int {
+      if turn.period <= longest and (old self).has_no_period_over(longest) {
+        @has_no_period_over(longest)
+      }
     }
   }
 
@@ -71,6 +75,12 @@ pub fn Pool.deal(edit self, gap: Int) -> Turn? {
       @copies_of(slot) + Int(turn.has(slot)) == (old self).copies_of(slot)
     }
 
+    invariant every longest: Int {
+      if turn.period <= longest and (old self).has_no_period_over(longest) {
+        @has_no_period_over(longest)
+      }
+    }
+
     proof series.doubling_halves_weight(@base, turn.period)
     (kept, rest) = split(turn)
     @halves.insert(at, rest)
@@ -90,6 +100,12 @@ pub fn Pool.runs(self) -> List<Run> {
   }
 
   claim result.size <= 63 and are_most_frequent_first(result)
+  claim every run in result { is_in_series(@base, run.period) }
+  claim every longest: Int {
+    if @has_no_period_over(longest) {
+      every run in result { run.period <= longest }
+    }
+  }
 
   proof halves_are_few(@base, @halves, @base)
   var runs = List<Run>()
@@ -109,15 +125,13 @@ pub spec fn Pool.has_turn_within(self, gap: Int) -> Bool {
   (@lanes_dealt < @base and @base <= gap) or any half in @halves { half.period <= gap }
 }
 
+pub spec fn Pool.has_no_period_over(self, longest: Int) -> Bool {
+  @base <= longest and every half in @halves { half.period <= longest }
+}
+
 // The weight of all the spare slots.
 pub spec fn Pool.room(self) -> Int {
   (@base - @lanes_dealt) * lane_weight + @halves.sum(half => weight(@base, half.period))
-}
-
-pub spec fn are_most_frequent_first(runs: [Run]) -> Bool {
-  every i in 0..runs.size {
-    every j in 0..i { runs[j].period < runs[i].period }
-  }
 }
 
 spec fn are_rising_halves(base: Int, halves: [Turn]) -> Bool {

@@ -12,13 +12,13 @@ must only panic explicitly
 import ./bases
 import ./cycle as cycles
 import ./demand
-import ./pool
+import ./run
 import ./series { rounded }
 import ./turn as turn_rules
 
 pub type Cycle = cycles.Cycle
 pub type Turn = turn_rules.Turn
-pub type Run = pool.Run
+pub type Run = run.Run
 pub type AdmitError = cycles.AdmitError
 
 pub type PlanError =
