@@ -62,6 +62,8 @@ pub fn Cycle.owner(self, slot: Int) -> Size? {
   claim if result is some(member) { member < @turns.size }
   claim (result is none) == not is_taken(@turns, slot)
   claim every member, turn in @turns { (result == member) == turn.has(slot) }
+  claim terminates
+  claim never panics
 
   for period in @periods_in_use {
     turn = Turn { offset: slot.floor_mod(period), period }
@@ -85,12 +87,16 @@ pub fn Cycle.spare(self) -> List<Run> {
     series.shorter_divides_longer(@base(), run.period, @length)
   }
 
+  claim terminates
+  claim never panics
+
   @pool.runs()
 }
 
 // Returns how many of the cycle's `length` slots are spare.
 pub fn Cycle.spare_count(self) -> Int {
   claim result == range_list(0, @length).count(slot => @owner(slot) is none)
+  claim terminates
   claim never panics
 
   runs = @spare()
@@ -125,6 +131,8 @@ pub fn Cycle.admit(edit self, gap: Int) -> Size fails AdmitError {
   claim if succeeds { @length == max(old @length, @turns[result].period) }
   claim if succeeds { @room() == (old self).room() - weight(@base(), gap) }
   claim @base() == (old self).base()
+  claim terminates
+  claim never panics
 
   if gap < 1 { fail :gap_below_one }
   turn = @pool.deal(gap) else fail :no_room

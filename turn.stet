@@ -10,6 +10,8 @@ pub fn Turn.has(self, slot: Int) -> Bool { slot.floor_mod(@period) == @offset }
 pub fn Turn.wait_from(self, slot: Int) -> Int {
   claim 0 <= result < @period
   claim (slot + result).floor_mod(@period) == @offset
+  claim terminates
+  claim never panics
 
   (@offset - slot.floor_mod(@period)).floor_mod(@period)
 }

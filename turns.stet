@@ -43,7 +43,7 @@ PlanError is Shown {
 // Returns a cycle in which member i comes around at least once in every `gaps[i]` slots. It always
 // finds one if the shares, 1/gap each, total a half or less, and often when they total more. Of
 // all the doubling series, it uses the one that leaves the largest share spare.
-pub fn plan(gaps: [Int]) -> Cycle fails PlanError {
+pub fn plan(gaps: [Int]) -> Cycle fails PlanError uses nothing {
   claim (fails :gap_below_one(_)) == not demand.are_valid(gaps)
   claim if fails :gap_below_one(member) {
     member < gaps.size and gaps[member] < 1 and demand.are_valid(gaps[..member])
