@@ -24,6 +24,9 @@ pub type Cycle {
   // The pool has just the slots that nobody owns.
   claim every slot: Int { @pool.copies_of(slot) == Int(not is_taken(@turns, slot)) }
 
+  // A period is listed once however many members have it, which keeps `owner` fast.
+  claim @periods_in_use.all_distinct(period => period)
+
   claim every member, turn in @turns {
     @member_by_turn.get(turn) == member and @periods_in_use.has(turn.period)
   }
