@@ -71,3 +71,12 @@ test "a newcomer that the spare runs are too sparse for needs a new plan" {
 test "of two series that leave as much spare, the longer shortest period wins" {
   expect plan([4, 7]).turns.map(turn => turn.period) == [4, 4]
 }
+
+test "each refusal says what went wrong" {
+  expect "{PlanError.gap_below_one(2)}" == "member 2 has a gap below 1"
+  expect "{PlanError.overloaded}" == "the members need more than all of the slots"
+  expect "{PlanError.not_found}"
+    == "no schedule was found, though the members don't need more than all of the slots"
+  expect "{AdmitError.gap_below_one}" == "a gap has to be at least 1"
+  expect "{AdmitError.no_room}" == "no spare turn comes around often enough for that gap"
+}
