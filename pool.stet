@@ -29,6 +29,7 @@ pub fn Pool.deal(edit self, gap: Int) -> Turn? {
   claim (result is not none) == (gap >= @base and weight(@base, gap) <= (old self).room())
   claim (result is not none) == (old self).has_turn_within(gap)
   claim if result is none { identical(self, old self) }
+  claim if result is some(turn) { is_in_series(@base, turn.period) }
   claim if result is some(turn) {
     turn.period == rounded(@base, gap) and @room() == (old self).room() - weight(@base, gap)
   }
