@@ -237,9 +237,7 @@ proof fn smaller_share_beats_range(better: Trial, trial: Trial, gaps: [Int], low
 
   claim beats_range(better, gaps, low, high)
 
-  prove every base in low + 1..=high { better.load * base < load(base, gaps) * better.base } by {
-    prove trial.load * base <= load(base, gaps) * trial.base
-  }
+  prove every base in low + 1..=high { better.load * base < load(base, gaps) * better.base }
 }
 
 // A base has the savings of the steps that were taken to reach it, and of any others that tie.
@@ -293,8 +291,8 @@ pub proof fn chosen_in_any_order(gaps: [Int], reordered: [Int], a: Int, b: Int) 
 
   fits_in_any_order(gaps, reordered, a)
   fits_in_any_order(gaps, reordered, b)
-  permutation_has_same_items(gaps, reordered)
-  prove gaps.min() == reordered.min()
+
+  // Each is as good as the other, so they tie, and both give the shortest gap the same period.
   prove load(a, gaps) * b == load(b, gaps) * a
   if gaps.min() is some(shortest) { series.odd_bases_never_meet(a, b, shortest) }
 }

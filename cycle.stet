@@ -111,6 +111,7 @@ pub fn Cycle.spare_count(self) -> Int {
   for at, run in runs {
     invariant total == runs[..at].sum(done => done.slots_in(@length))
 
+    // No slot is in two runs, so the total can't overflow.
     prove total + run.slots_in(@length) <= @length
     total += @length / run.period * run.count
   }

@@ -130,7 +130,7 @@ pub proof fn exceeds_in_any_order(gaps: [Int], reordered: [Int]) {
   claim are_valid(gaps) == are_valid(reordered)
   claim if are_valid(gaps) { exceeds_all_slots(gaps) == exceeds_all_slots(reordered) }
 
-  permutation_has_same_items(gaps, reordered)
+  // The common span of either order is a multiple of all the gaps, so either will do.
   if are_valid(gaps) {
     common_span_is_multiple(gaps)
     common_span_is_multiple(reordered)

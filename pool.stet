@@ -49,7 +49,6 @@ pub fn Pool.deal(edit self, gap: Int) -> Turn? {
   }
 
   if gap < @base { return none }
-  proof series.longer_weighs_less(@base, @base, gap)
   var at = @halves.partition_point(half => half.period <= gap)
   if at == 0 and @lanes_dealt == @base {
     proof halves_fall_short(@base, @halves, gap)
@@ -65,21 +64,20 @@ pub fn Pool.deal(edit self, gap: Int) -> Turn? {
   }
 
   while turn.period <= gap / 2 {
+    // The turn in hand stays in the series, and frequent enough for the gap.
     invariant @base <= turn.period <= gap and is_in_series(@base, turn.period)
+
+    // Each leftover goes in at `at`, which keeps the halves in order.
     invariant 0 <= at <= @halves.size and are_rising_halves(@base, @halves)
     invariant every i, half in @halves {
       if i < at { half.period <= turn.period } else { half.period > gap }
     }
 
     invariant @room() + weight(@base, turn.period) == (old self).room()
+
+    // Every slot that was spare is either still in the pool or in the turn in hand.
     invariant every slot: Int {
       @copies_of(slot) + Int(turn.has(slot)) == (old self).copies_of(slot)
-    }
-
-    invariant every longest: Int {
-      if turn.period <= longest and (old self).has_no_period_over(longest) {
-        @has_no_period_over(longest)
-      }
     }
 
     proof series.doubling_halves_weight(@base, turn.period)

@@ -45,6 +45,8 @@ pub proof fn order_changes_no_period(gaps: [Int], reordered: [Int]) {
   }
 
   demand.exceeds_in_any_order(gaps, reordered)
+
+  // A base that fits either order fits the other, so neither plan can succeed alone.
   if plan(gaps) returns a { bases.fits_in_any_order(gaps, reordered, a.base()) }
   if plan(reordered) returns b {
     bases.fits_in_any_order(gaps, reordered, b.base())

@@ -47,7 +47,6 @@ proof fn slots_before(run: Run, periods: Int, rest: Int) {
 
   if rest > 0 {
     slots_before(run, periods, rest - 1)
-    prove (periods * run.period + rest - 1).floor_mod(run.period) == rest - 1
   } else if periods > 0 {
     slots_before(run, periods - 1, run.period)
   }

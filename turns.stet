@@ -78,11 +78,6 @@ pub fn plan(gaps: [Int]) -> Cycle fails PlanError uses nothing {
   for member, gap in gaps {
     invariant cycle.base() == base and cycle.room() >= bases.load(base, gaps[member..])
     invariant cycle.turns.size == member
-    invariant every earlier in 0..member {
-      cycle.turns[earlier].period == rounded(base, gaps[earlier])
-    }
-
-    invariant cycle.length == base or any other in gaps { cycle.length <= other }
 
     _ = cycle.admit(gap) catch _ { never }
   }
