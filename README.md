@@ -34,13 +34,13 @@ demo/main.stet draws that cycle. Build and run it with `stet build demo/main.ste
 | `cycle.owner(slot)` | The member that owns a slot, or none if it's spare. Any Int is a slot. |
 | `cycle.length` | The number of slots after which it repeats. |
 | `cycle.turns[member]` | That member's `offset` and `period`. Its `wait_from(slot)` counts the slots until it's next. |
-| `cycle.spare()` | The spare slots, as at most 63 runs. Each is `count` slots from `offset`, again every `period`. |
+| `cycle.spare()` | The spare slots, as at most 63 runs, the most frequent first. Each is `count` slots from `offset`, again every `period`. |
 | `cycle.spare_count()` | How many of the `length` slots are spare. |
 | `cycle.admit(gap)` | A newcomer's number. It fails with `:no_room` or `:gap_below_one`. The cycle may get longer. |
 
 | `plan` fails with | When |
 |-|-|
-| `:gap_below_one(member)` | A gap is 0 or negative. |
+| `:gap_below_one(member)` | A gap is 0 or negative. It names the first such member. |
 | `:overloaded` | The shares total more than 1, so no schedule exists. |
 | `:not_found` | The shares total more than a half and at most 1, and no doubling series fits. Some other kind of schedule may exist. |
 
@@ -51,14 +51,20 @@ A cycle stores one turn for each member, and never lists its slots, so gaps can 
 ## What's proved
 - No member waits longer than its gap, from any slot, including across the end of the cycle. The same holds for an admitted newcomer.
 - No slot is promised to two members, and `owner` agrees with `turns` and repeats every `length` slots.
-- `spare` lists each slot that nobody owns once, and no others.
+- `spare` lists each slot that nobody owns once, and no others. It gives at most 63 runs, each with a longer period than the one before.
+- `spare_count` is the number of slots from 0 to `length - 1` for which `owner` gives none.
 - `plan` finds a schedule whenever the shares total a half or less.
+- It reports `:gap_below_one` exactly when a gap is below 1, and names the first such member.
 - It reports `:overloaded` exactly when the gaps are valid and their shares total more than 1, with no rounding error. It reports `:not_found` only if the rounded shares total more than 1 on every doubling series.
 - No other doubling series would leave a larger share spare, and a planned cycle is no longer than the longest gap.
+- Of the series that leave as much spare, the one with the longest shortest period is used. It starts at an odd number, and each member's or newcomer's period is its gap rounded down to that series.
+- The same gaps in another order get the same series and the same periods, or the same kind of refusal.
 - `admit` succeeds exactly when a spare run is frequent enough. It takes no slot from anyone, and changes nothing when it fails.
-- `plan` always ends, and doesn't panic unless memory or the stack runs out.
+- `plan` always ends, and doesn't panic unless memory or the stack runs out. `owner`, `spare`, `spare_count`, `admit` and `wait_from` always end too, and don't panic unless memory runs out.
 
-The proofs assume the claims of Stet's own libraries, such as its sort and its big integers.
+The proofs assume the claims of Stet's own libraries, such as its sort and its big integers. They take `Turn.has` and `Run.has`, one line each, as the meaning of a turn and a run. They don't say which offset a member gets, or how much time or memory a call takes. No promise rests on a check at run time, but a `Turn` or a `Run` that you build yourself is checked to be in range.
 
 ## What's only tested
-`spare_count`, the order and number of the spare runs, and which member `:gap_below_one` names. The tests also compare `plan` with a slow planner that writes out a table for every base, and test/scale.stet runs a million members.
+The errors' messages, the demo, and the offsets in a few examples. test/scale.stet runs a million members and prints its times, but sets no limit on them.
+
+As a second check on what's proved, tests/model.tests compares the package with a slow planner that writes out a table for every base. For gaps up to 16, they have to agree on the refusals, each member's period, how much is spare, and which newcomers get in.
