@@ -46,7 +46,7 @@ demo/main.stet draws that cycle. Build and run it with `stet build demo/main.ste
 
 `admit` never moves anyone, so it needs a spare run whose period is at most the newcomer's gap. If it finds no room, a new `plan` for everyone may. The gaps are kept within one cycle, and not across a switch to a new plan.
 
-A cycle stores one turn for each member, and never lists its slots, so gaps can be as long as an Int allows. Planning for a million members took about 0.15 s, and finding an owner 50 to 400 ns. The slowest case that was tried, a million different shares that total exactly 1, took 1.3 s.
+A cycle stores one turn for each member, and never lists its slots, so gaps can be as long as an Int allows. Planning for a million members took about 0.15 s, and finding an owner 50 to 400 ns. The slowest case that was tried, a million different shares that total exactly 1, has taken from 1.3 to 3.2 s.
 
 ## What's proved
 - No member waits longer than its gap, from any slot, including across the end of the cycle. The same holds for an admitted newcomer.
