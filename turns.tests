@@ -67,6 +67,15 @@ test "a newcomer that the spare runs are too sparse for needs a new plan" {
   expect keeps_gaps(plan([25, 10]), [25, 10])
 }
 
+// The series starts at 125, and the spare turn isn't in it.
+test "a newcomer isn't told that there's no spare turn while there is one" {
+  var cycle = plan([1000])
+  turn = Turn { offset: 1, period: 100 }
+  for slot, owner in owners(cycle) { expect not turn.has(slot) or owner is none }
+  expect cycle.admit(100) fails :no_room
+  expect "{AdmitError.no_room}".starts_with("no spare turn in this cycle's series ")
+}
+
 // Periods of 3 and 6 would leave half the slots spare too.
 test "of two series that leave as much spare, the longer shortest period wins" {
   expect plan([4, 7]).turns.map(turn => turn.period) == [4, 4]
