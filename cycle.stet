@@ -181,3 +181,13 @@ pub proof fn turns_repeat(cycle: Cycle, slot: Int) {
     series.shorter_divides_longer(cycle.base(), turn.period, cycle.length)
   }
 }
+
+// If no spare run is as frequent as some turn of the series, then a slot of that turn has an owner.
+pub proof fn is_offered_or_taken(cycle: Cycle, turn: Turn) {
+  require is_in_series(cycle.base(), turn.period)
+
+  claim cycle.spare().any(run => run.period <= turn.period)
+    or any slot in 0..=Int.max_value() { turn.has(slot) and cycle.owner(slot) is not none }
+
+  if not cycle.pool.has_turn_within(turn.period) { pool.lacks_a_slot(cycle.pool, turn) }
+}

@@ -167,3 +167,39 @@ proof fn halves_are_few(base: Int, halves: [Turn], gap: Int) {
     halves_are_few(base, halves[1..], first.period)
   }
 }
+
+// A pool that has nothing as frequent as a turn of the series doesn't have all of its slots.
+pub proof fn lacks_a_slot(pool: Pool, turn: Turn) {
+  require is_in_series(pool.base, turn.period), not pool.has_turn_within(turn.period)
+
+  claim any slot in 0..=Int.max_value() { turn.has(slot) and pool.copies_of(slot) == 0 }
+
+  halves_miss_a_slot(pool.base, pool.halves, turn)
+}
+
+// The first half can't have both of the turn's first two slots, which leaves a sparser turn for the
+// other halves to cover.
+proof fn halves_miss_a_slot(base: Int, halves: [Turn], turn: Turn) {
+  require base >= 1, is_in_series(base, turn.period), are_rising_halves(base, halves)
+  require every half in halves { half.period > turn.period }
+  decreases halves.size
+
+  claim any slot in 0..=Int.max_value() { is_missed(halves, turn, slot) }
+
+  if halves.first() is some(first) {
+    series.shorter_divides_longer(base, turn.period, first.period)
+    offset = turn.offset + if first.offset == turn.offset { turn.period } else { 0 }
+    missed = Turn { offset, period: first.period }
+    prove every slot in 0..=Int.max_value() {
+      if missed.has(slot) { turn.has(slot) and not first.has(slot) }
+    }
+
+    halves_miss_a_slot(base, halves[1..], missed)
+  } else {
+    prove is_missed(halves, turn, turn.offset)
+  }
+}
+
+spec fn is_missed(halves: [Turn], turn: Turn, slot: Int) -> Bool {
+  turn.has(slot) and every half in halves { not half.has(slot) }
+}

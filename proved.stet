@@ -4,7 +4,8 @@
 import ./bases
 import ./cycle as cycles
 import ./demand
-import ./turns { Cycle, plan }
+import ./series { is_in_series }
+import ./turns { Cycle, Turn, plan }
 
 // Write a planned cycle out as a table, and go round it from any slot. Every member comes up within
 // its gap, even if that means running past the end.
@@ -28,6 +29,19 @@ pub fn admitting_harms_nobody(edit cycle: Cycle, gap: Int, slot: Int) -> Size {
   newcomer = cycle.admit(gap)
   proof comes_within_period(cycle, newcomer, slot, gap)
   newcomer
+}
+
+// A newcomer is only turned away if each turn of the cycle's series that's frequent enough has a
+// slot that somebody owns. A turn outside the series may still be spare.
+pub fn refusing_wastes_no_turn(edit cycle: Cycle, gap: Int, turn: Turn) -> Size {
+  proved require turn.period <= gap, is_in_series(cycle.base(), turn.period)
+
+  claim if fails {
+    any slot in 0..=Int.max_value() { turn.has(slot) and (old cycle).owner(slot) is not none }
+  }
+
+  proof cycles.is_offered_or_taken(cycle, turn)
+  cycle.admit(gap)
 }
 
 // Another order of the gaps gets the same kind of answer. If that's a cycle, it has the same
