@@ -44,7 +44,7 @@ demo/main.stet draws that cycle. Build and run it with `stet build demo/main.ste
 | `:overloaded` | The shares total more than 1, so no schedule exists. |
 | `:not_found` | The shares total more than a half and at most 1, and no doubling series fits. Some other kind of schedule may exist. |
 
-`admit` never moves anyone, so it needs a spare run whose period is at most the newcomer's gap. If it finds no room, a new `plan` for everyone may. The gaps are kept within one cycle, and not across a switch to a new plan.
+`admit` never moves anyone and keeps to the cycle's series, so it needs a spare run whose period is at most the newcomer's gap. Even a nearly empty cycle may have none: `plan([1000])` uses the series 125, 250, 500, 1000, and admits no gap below 125. If `admit` finds no room, a new `plan` for everyone may. The gaps are kept within one cycle, and not across a switch to a new plan.
 
 A cycle stores one turn for each member, and never lists its slots, so gaps can be as long as an Int allows. Planning for a million members took about 0.15 s, and finding an owner 50 to 400 ns. The slowest case that was tried, a million different shares that total exactly 1, has taken from 1.3 to 3.2 s.
 

@@ -44,7 +44,7 @@ AdmitError is Shown {
   fn text(self) -> Text {
     match self {
       :gap_below_one => "a gap has to be at least 1"
-      :no_room => "no spare turn comes around often enough for that gap"
+      :no_room => "no spare turn in this cycle's series is frequent enough, but a new plan may fit"
     }
   }
 }
@@ -120,8 +120,8 @@ pub fn Cycle.spare_count(self) -> Int {
 }
 
 // Gives a newcomer a turn out of the spare slots, and returns its number. That takes a spare run
-// whose period is at most the gap. Nobody else's turn moves, so this may find no room where a new
-// plan for everyone would. The cycle may get longer.
+// whose period is at most the gap. Nobody else's turn moves and the series stays the same, so even
+// a nearly empty cycle may have no room where a new plan would. The cycle may get longer.
 pub fn Cycle.admit(edit self, gap: Int) -> Size fails AdmitError {
   claim (fails :gap_below_one) == (gap < 1)
   claim succeeds == (old self).spare().any(run => run.period <= gap)

@@ -87,5 +87,6 @@ test "each refusal says what went wrong" {
   expect "{PlanError.not_found}"
     == "no schedule was found, though the members don't need more than all of the slots"
   expect "{AdmitError.gap_below_one}" == "a gap has to be at least 1"
-  expect "{AdmitError.no_room}" == "no spare turn comes around often enough for that gap"
+  expect "{AdmitError.no_room}"
+    == "no spare turn in this cycle's series is frequent enough, but a new plan may fit"
 }
