@@ -34,6 +34,9 @@ pub fn is_overloaded(gaps: [Int]) -> Bool {
 
   claim result == exceeds_all_slots(gaps)
 
+  // The exact sum is slow, so it's kept for a total that's within rounding error of 1.
+  claim before total_share(_) { (slots_needed(gaps, scale) - scale).abs() <= gaps.size }
+
   proof common_span_is_multiple(gaps)
   proof rounding_loses_little(gaps, scale, common_span(gaps))
 
@@ -57,7 +60,7 @@ pub fn is_overloaded(gaps: [Int]) -> Bool {
 type Share { needed: Integer, span: Integer }
 
 // Adding by halves keeps the factors of each product alike in size, which is far faster than adding
-// one share at a time. A stretch of equal gaps costs just one factor, so callers should sort them.
+// one share at a time. A stretch of equal gaps costs only a few factors, so callers should sort.
 fn total_share(gaps: [Int]) -> Share {
   proved require are_valid(gaps)
   decreases gaps.size
