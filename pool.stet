@@ -190,10 +190,6 @@ proof fn halves_miss_a_slot(base: Int, halves: [Turn], turn: Turn) {
     series.shorter_divides_longer(base, turn.period, first.period)
     offset = turn.offset + if first.offset == turn.offset { turn.period } else { 0 }
     missed = Turn { offset, period: first.period }
-    prove every slot in 0..=Int.max_value() {
-      if missed.has(slot) { turn.has(slot) and not first.has(slot) }
-    }
-
     halves_miss_a_slot(base, halves[1..], missed)
   } else {
     prove is_missed(halves, turn, turn.offset)
