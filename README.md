@@ -46,7 +46,7 @@ demo/main.stet draws that cycle. Build and run it with `stet build demo/main.ste
 
 `admit` never moves anyone and keeps to the cycle's series, so it needs a spare run whose period is at most the newcomer's gap. Even a nearly empty cycle may have none: `plan([1000])` uses the series 125, 250, 500, 1000, and admits no gap below 125. If `admit` finds no room, a new `plan` for everyone may. The gaps are kept within one cycle, and not across a switch to a new plan.
 
-A cycle stores one turn for each member, and never lists its slots, so gaps can be as long as an Int allows. Planning for a million members took about 0.15 s, and finding an owner 50 to 400 ns. The slowest case that was tried, a million different shares that total exactly 1, has taken from 1.3 to 3.2 s.
+A cycle stores one turn for each member, and never lists its slots, so gaps can be as long as an Int allows. Planning for a million members took about 0.15 s, and finding an owner 25 to 650 ns. The slow case is many different shares that total 1, or within a hair of it, and its time grows faster than their number: a million have taken 1.3 to 3.2 s, and four million 18 to 25 s.
 
 ## What's proved
 - No member waits longer than its gap, from any slot, including across the end of the cycle. The same holds for an admitted newcomer.
@@ -60,9 +60,10 @@ A cycle stores one turn for each member, and never lists its slots, so gaps can 
 - Of the series that leave as much spare, the one with the longest shortest period is used. It starts at an odd number, and each member's or newcomer's period is its gap rounded down to that series.
 - The same gaps in another order get the same series and the same periods, or the same kind of refusal.
 - `admit` succeeds exactly when a spare run is frequent enough. It takes no slot from anyone, and changes nothing when it fails.
+- When `admit` finds no room, every turn in the cycle's series that's frequent enough has a slot that somebody owns. A turn outside the series may still be spare.
 - `plan` always ends, and doesn't panic unless memory or the stack runs out. `owner`, `spare`, `spare_count`, `admit` and `wait_from` always end too, and don't panic unless memory runs out.
 
-The proofs assume the claims of Stet's own libraries, such as its sort and its big integers. They take `Turn.has` and `Run.has`, one line each, as the meaning of a turn and a run. They don't say which offset a member gets, or how much time or memory a call takes. No promise rests on a check at run time, but a `Turn` or a `Run` that you build yourself is checked to be in range.
+The proofs assume the claims of Stet's own libraries, such as its sort and its big integers. They take `Turn.has` and `Run.has`, one line each, as the meaning of a turn and a run. They don't say which offset a member gets, or how much time or memory a call takes, except that the slow way of adding up shares is only used when their total is very close to 1. No promise rests on a check at run time, but a `Turn` or a `Run` that you build yourself is checked to be in range.
 
 ## What's only tested
 The errors' messages, the demo, and the offsets in a few examples. test/scale.stet runs a million members and prints its times, but sets no limit on them.
