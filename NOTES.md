@@ -3,6 +3,9 @@
 ## Open questions about the spec
 - **What does a gap count?** Here it's the distance from one turn to the next, so a gap of 1 means every slot, and a gap of 3 allows two other slots between turns. If it was meant to count only the slots in between, callers have to add 1.
 - **Which base wins when several work?** Here it's the one that leaves the largest share of the slots spare, since the spec values room for newcomers. That isn't always the one with the shortest cycle.
+- **Does the promise about half the slots cover newcomers?** Here it only covers `plan`. A newcomer has to fit the cycle's series, so a cycle planned for one gap of 1,001 refuses a gap of 1,000, with 1,000 of its 1,001 slots spare. The caller has to plan again, and gaps aren't kept across that switch. The alternatives are to let the caller tell `plan` the shortest gap that a newcomer may have, or to give newcomers unevenly spaced turns.
+- **Does "compact" mean small to store, or short?** Here it's small to store. Gaps of 2 and 1,000,000 take two records, but make a cycle of 524,288 slots, where two slots would keep both gaps. Shortening it would suit a caller that writes the cycle out as a table, and would leave less spare.
+- **Does a cycle have to be saved, or its members leave?** Here a cycle has no saved form, and nobody can leave. To get a cycle back after a restart, repeat its `plan` and each `admit` in order. To drop a member, ignore its slots or plan again. The alternative is to add a saved form and a call that frees a turn.
 
 ## Rules that must always hold
 1. No member ever waits longer than its gap, including across the end of the cycle.
@@ -18,4 +21,3 @@
 - The same gaps in the same order always give the same cycle. Another order gives the same periods, but may give other offsets.
 - If two series leave the same share spare, the one with the longer shortest period wins.
 - A newcomer's gap is rounded down to the cycle's own series, which starts at an odd number. So a cycle of periods 6 and 12 may admit a gap of 3, but never a gap of 2.
-- Members can't leave. To drop one, plan again.
