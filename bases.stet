@@ -4,9 +4,13 @@
 // be tried. As the base comes down through that range, each member's weight halves at one point at
 // most, and between those points a lower base only has fewer lanes. So one sweep over the points
 // finds the best of all bases, however long the gaps are.
+//
+// A base only competes if it's *ready*, which means that its series starts at or below `ready_gap`.
 
 import ./demand
-import ./series { count_doublings, lane_weight, rounded, weigh, weight }
+import ./series {
+  count_doublings, highest_ready_base, lane_weight, rounded, start_of, weigh, weight,
+}
 
 // The total weight of the members on a base.
 pub spec fn load(base: Int, gaps: [Int]) -> Int { gaps.sum(gap => weight(base, gap)) }
@@ -16,48 +20,60 @@ pub spec fn fits(base: Int, gaps: [Int]) -> Bool {
   base >= 1 and (every gap in gaps { base <= gap }) and load(base, gaps) <= base * lane_weight
 }
 
-// Whether no other base would take a smaller share of the slots.
-pub spec fn is_best(base: Int, gaps: [Int]) -> Bool {
+// Whether no other ready base would take a smaller share of the slots.
+pub spec fn is_best(base: Int, gaps: [Int], ready_gap: Int) -> Bool {
   every other: Int {
-    if fits(other, gaps) { load(base, gaps) * other <= load(other, gaps) * base }
+    if start_of(other) <= ready_gap and fits(other, gaps) {
+      load(base, gaps) * other <= load(other, gaps) * base
+    }
   }
 }
 
-// Whether no base that takes the same share would give the shortest gap a longer period.
-pub spec fn wins_ties(base: Int, gaps: [Int]) -> Bool {
+// Whether no ready base that takes the same share would give the shortest gap a longer period.
+pub spec fn wins_ties(base: Int, gaps: [Int], ready_gap: Int) -> Bool {
   shortest = gaps.min() else return base == 1
   every other in 1..=shortest {
-    if load(base, gaps) * other == load(other, gaps) * base {
+    if start_of(other) <= ready_gap and load(base, gaps) * other == load(other, gaps) * base {
       rounded(other, shortest) <= rounded(base, shortest)
     }
   }
 }
 
-pub spec fn is_chosen(base: Int, gaps: [Int]) -> Bool {
-  base % 2 == 1 and fits(base, gaps) and is_best(base, gaps) and wins_ties(base, gaps)
+pub spec fn is_chosen(base: Int, gaps: [Int], ready_gap: Int) -> Bool {
+  base % 2 == 1
+    and base <= ready_gap
+    and fits(base, gaps)
+    and is_best(base, gaps, ready_gap)
+    and wins_ties(base, gaps, ready_gap)
 }
 
-// Returns the odd base that leaves the largest share spare, or none if the members fit on no base.
-pub fn choose(gaps: [Int]) -> Int? {
+// Returns the odd, ready base that leaves the largest share spare, or none if no ready base fits.
+pub fn choose(gaps: [Int], ready_gap: Int) -> Int? {
+  require ready_gap >= 1
   proved require demand.are_valid(gaps)
 
-  claim if result is some(base) { is_chosen(base, gaps) }
+  claim if result is some(base) { is_chosen(base, gaps, ready_gap) }
   claim if result is none {
-    every base: Int { not fits(base, gaps) }
+    every base: Int { start_of(base) > ready_gap or not fits(base, gaps) }
   }
 
   claim if demand.is_half_or_less(gaps) { result is not none }
 
   shortest = gaps.min() else return 1
-  proof half_fits(shortest, gaps)
-  best = sweep(shortest, gaps)
-  prove every other in 1..=shortest { best.load * other <= load(other, gaps) * best.base } by {
-    beats_lower_bases(best, shortest, gaps, other)
+  best = sweep(shortest, gaps, ready_gap)
+  proof half_fits(best.base, gaps)
+  prove every other in 1..=shortest {
+    if start_of(other) <= ready_gap { best.load * other <= load(other, gaps) * best.base }
+  } by {
+    beats_lower_bases(best, shortest, gaps, ready_gap, other)
   }
 
   if best.load > i128(best.base) * lane_weight {
     // If the smallest share is more than all the slots, so is every other.
-    prove every other in 1..=shortest { load(other, gaps) > other * lane_weight }
+    prove every other in 1..=shortest {
+      if start_of(other) <= ready_gap { load(other, gaps) > other * lane_weight }
+    }
+
     return none
   }
 
@@ -65,7 +81,7 @@ pub fn choose(gaps: [Int]) -> Int? {
   var base = best.base
   while base % 2 == 0 {
     invariant 1 <= base <= shortest and load(base, gaps) * best.base == best.load * base
-    invariant rounded(base, shortest) == best.base
+    invariant rounded(base, shortest) == best.base and start_of(base) <= ready_gap
 
     proof doubled_base_doubles_load(base / 2, gaps)
     proof series.doubled_base_doubles_weight(base / 2, shortest)
@@ -73,11 +89,11 @@ pub fn choose(gaps: [Int]) -> Int? {
   }
 
   prove every other in 1..=shortest {
-    if load(base, gaps) * other == load(other, gaps) * base {
+    if start_of(other) <= ready_gap and load(base, gaps) * other == load(other, gaps) * base {
       rounded(other, shortest) <= best.base
     }
   } by {
-    beats_lower_bases(best, shortest, gaps, other)
+    beats_lower_bases(best, shortest, gaps, ready_gap, other)
   }
 
   base
@@ -105,20 +121,25 @@ fn step_for(shortest: Int, gap: Int) -> Step {
   Step { base: (gap >> count_doublings(shortest, gap)) / 2, saving: weigh(shortest, gap) / 2 }
 }
 
-// Returns the steps from the highest base down.
-fn steps_below(shortest: Int, gaps: [Int]) -> List<Step> {
+// Returns the steps from the highest base down, each at the first ready base that has its saving.
+fn steps_below(shortest: Int, gaps: [Int], ready_gap: Int) -> List<Step> {
+  require ready_gap >= 1
   proved require shortest >= 1, every gap in gaps { gap >= shortest }
 
-  claim every step in result { shortest / 2 < step.base <= shortest }
+  claim every step in result {
+    shortest / 2 < step.base <= shortest and start_of(step.base) <= ready_gap
+  }
+
   claim is_descending(result)
   claim every base in shortest / 2 + 1..=shortest {
-    load(base, gaps) == load(shortest, gaps) - saved_on(base, result)
+    start_of(base) > ready_gap or load(base, gaps) == load(shortest, gaps) - saved_on(base, result)
   }
 
   var steps = List<Step>()
   for at, gap in gaps {
     invariant every base in shortest / 2 + 1..=shortest {
-      load(base, gaps[..at]) == load(shortest, gaps[..at]) - saved_on(base, steps)
+      start_of(base) > ready_gap
+        or load(base, gaps[..at]) == load(shortest, gaps[..at]) - saved_on(base, steps)
     }
 
     step = step_for(shortest, gap)
@@ -130,47 +151,56 @@ fn steps_below(shortest: Int, gaps: [Int]) -> List<Step> {
       series.doublings_round(base, gap)
     }
 
-    if step.base > shortest / 2 { steps.push(step) }
+    ready_base = highest_ready_base(step.base, ready_gap)
+    if ready_base > shortest / 2 { steps.push(Step { ..step, base: ready_base }) }
   }
 
   steps.sort_by_int(step => -step.base)
   steps
 }
 
-// Returns the best of the bases above half of the shortest gap. A tie goes to the higher base.
-fn sweep(shortest: Int, gaps: [Int]) -> Trial {
+// Returns the best ready base above half of the shortest gap. A tie goes to the higher base.
+fn sweep(shortest: Int, gaps: [Int], ready_gap: Int) -> Trial {
+  require ready_gap >= 1
   proved require shortest >= 1, every gap in gaps { gap >= shortest }
 
   claim shortest / 2 < result.base <= shortest and result.load == load(result.base, gaps)
-  claim beats_range(result, gaps, shortest / 2, shortest)
+  claim start_of(result.base) <= ready_gap
+  claim beats_range(result, gaps, ready_gap, shortest / 2, shortest)
 
-  steps = steps_below(shortest, gaps)
-  var trial = Trial { base: shortest, load: total_weight(shortest, gaps) }, best = trial
+  steps = steps_below(shortest, gaps, ready_gap)
+  highest = highest_ready_base(shortest, ready_gap)
+  var trial = Trial { base: highest, load: total_weight(shortest, gaps) }, best = trial
   for at, step in steps {
-    invariant trial.base == if at == 0 { shortest } else { steps[at - 1].base }
+    invariant trial.base == if at == 0 { highest } else { steps[at - 1].base }
     invariant trial.load == load(shortest, gaps) - steps[..at].sum(done => done.saving)
 
     // Partway through steps that tie, a trial's load is too high, but it's never too low.
     invariant shortest / 2 < best.base <= shortest and best.load >= load(best.base, gaps)
     invariant best.load * trial.base <= trial.load * best.base and trial.base <= best.base
-    invariant beats_range(best, gaps, trial.base, shortest)
+    invariant start_of(best.base) <= ready_gap
+    invariant beats_range(best, gaps, ready_gap, trial.base, shortest)
 
-    prove every base in step.base + 1..=trial.base { load(base, gaps) == trial.load } by {
+    prove every base in step.base + 1..=trial.base {
+      start_of(base) > ready_gap or load(base, gaps) == trial.load
+    } by {
       saved_between(steps, at, base)
     }
 
-    prove beats_range(best, gaps, step.base, shortest)
+    prove beats_range(best, gaps, ready_gap, step.base, shortest)
     proof saved_between(steps, at + 1, step.base)
     trial = Trial { base: step.base, load: trial.load - step.saving }
     if trial.takes_less_than(best) {
-      proof smaller_share_beats_range(trial, best, gaps, step.base, shortest)
+      proof smaller_share_beats_range(trial, best, gaps, ready_gap, step.base, shortest)
       best = trial
     }
   }
 
-  prove every base in shortest / 2 + 1..=trial.base { load(base, gaps) == trial.load }
+  prove every base in shortest / 2 + 1..=trial.base {
+    start_of(base) > ready_gap or load(base, gaps) == trial.load
+  }
 
-  prove beats_range(best, gaps, shortest / 2, shortest)
+  prove beats_range(best, gaps, ready_gap, shortest / 2, shortest)
   best
 }
 
@@ -223,21 +253,31 @@ spec fn saved_on(base: Int, steps: [Step]) -> Int {
   steps.sum(step => if base <= step.base { step.saving } else { 0 })
 }
 
-// Whether a trial takes no larger a share than any base that's above `low` and at most `high`, and
-// a smaller share than those of them that are above its own.
-spec fn beats_range(trial: Trial, gaps: [Int], low: Int, high: Int) -> Bool {
+// Whether a trial takes no larger a share than any ready base that's above `low` and at most
+// `high`, and a smaller share than those of them that are above its own.
+spec fn beats_range(trial: Trial, gaps: [Int], ready_gap: Int, low: Int, high: Int) -> Bool {
   every base in low + 1..=high {
-    trial.load * base + Int(base > trial.base) <= load(base, gaps) * trial.base
+    start_of(base) > ready_gap
+      or trial.load * base + Int(base > trial.base) <= load(base, gaps) * trial.base
   }
 }
 
-proof fn smaller_share_beats_range(better: Trial, trial: Trial, gaps: [Int], low: Int, high: Int) {
-  require low >= 0, beats_range(trial, gaps, low, high)
+proof fn smaller_share_beats_range(
+  better: Trial,
+  trial: Trial,
+  gaps: [Int],
+  ready_gap: Int,
+  low: Int,
+  high: Int,
+) {
+  require low >= 0, beats_range(trial, gaps, ready_gap, low, high)
   require better.load * trial.base < trial.load * better.base
 
-  claim beats_range(better, gaps, low, high)
+  claim beats_range(better, gaps, ready_gap, low, high)
 
-  prove every base in low + 1..=high { better.load * base < load(base, gaps) * better.base }
+  prove every base in low + 1..=high {
+    start_of(base) > ready_gap or better.load * base < load(base, gaps) * better.base
+  }
 }
 
 // A base has the savings of the steps that were taken to reach it, and of any others that tie.
@@ -261,9 +301,9 @@ proof fn doubled_base_doubles_load(base: Int, gaps: [Int]) {
   }
 }
 
-proof fn beats_lower_bases(best: Trial, shortest: Int, gaps: [Int], base: Int) {
+proof fn beats_lower_bases(best: Trial, shortest: Int, gaps: [Int], ready_gap: Int, base: Int) {
   require 1 <= base <= shortest, every gap in gaps { shortest <= gap <= Int.max_value() }
-  require beats_range(best, gaps, shortest / 2, shortest)
+  require start_of(base) <= ready_gap, beats_range(best, gaps, ready_gap, shortest / 2, shortest)
   decreases shortest - base
 
   claim best.load * base <= load(base, gaps) * best.base
@@ -272,7 +312,7 @@ proof fn beats_lower_bases(best: Trial, shortest: Int, gaps: [Int], base: Int) {
   if base <= shortest / 2 {
     series.doubled_base_doubles_weight(base, shortest)
     doubled_base_doubles_load(base, gaps)
-    beats_lower_bases(best, shortest, gaps, 2 * base)
+    beats_lower_bases(best, shortest, gaps, ready_gap, 2 * base)
   }
 }
 
@@ -284,8 +324,10 @@ pub proof fn fits_in_any_order(gaps: [Int], reordered: [Int], base: Int) {
 }
 
 // The rules leave no freedom in the choice, and none of them looks at the order of the gaps.
-pub proof fn chosen_in_any_order(gaps: [Int], reordered: [Int], a: Int, b: Int) {
-  require is_permutation(gaps, reordered), is_chosen(a, gaps), is_chosen(b, reordered)
+pub proof fn chosen_in_any_order(gaps: [Int], reordered: [Int], ready_gap: Int, a: Int, b: Int) {
+  require is_permutation(gaps, reordered),
+    is_chosen(a, gaps, ready_gap),
+    is_chosen(b, reordered, ready_gap)
 
   claim a == b
 

@@ -65,7 +65,7 @@ pub proof fn order_changes_no_period(gaps: [Int], reordered: [Int]) {
   if plan(reordered) returns b {
     bases.fits_in_any_order(gaps, reordered, b.base())
     if plan(gaps) returns a {
-      bases.chosen_in_any_order(gaps, reordered, a.base(), b.base())
+      bases.chosen_in_any_order(gaps, reordered, Int.max_value(), a.base(), b.base())
     }
   }
 }

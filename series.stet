@@ -26,6 +26,26 @@ pub spec fn doublings(base: Int, gap: Int) -> Int {
 
 pub spec fn weight(base: Int, gap: Int) -> Int { lane_weight >> doublings(base, gap) }
 
+// The odd number that a period's series starts at.
+pub spec fn start_of(period: Int) -> Int {
+  decreases max(period, 0)
+  claim if period >= 1 { 1 <= result <= period }
+
+  if period >= 2 and period % 2 == 0 { start_of(period / 2) } else { period }
+}
+
+// Returns the highest base, up to `top`, whose series starts at or below `ready_gap`.
+pub fn highest_ready_base(top: Int, ready_gap: Int) -> Int {
+  require top >= 0, ready_gap >= 1
+  decreases top
+
+  claim 0 <= result <= top and start_of(result) <= ready_gap
+  claim if top >= 1 { top / 2 < result }
+  claim every base in result + 1..=top { start_of(base) > ready_gap }
+
+  if top <= ready_gap { top } else { max(ready_gap, 2 * highest_ready_base(top / 2, ready_gap)) }
+}
+
 pub fn count_doublings(base: Int, gap: Int) -> Int {
   require 1 <= base <= gap
 

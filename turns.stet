@@ -13,7 +13,7 @@ import ./bases
 import ./cycle as cycles
 import ./demand
 import ./run
-import ./series { rounded }
+import ./series { rounded, start_of }
 import ./turn as turn_rules
 
 pub type Cycle = cycles.Cycle
@@ -40,6 +40,13 @@ PlanError is Shown {
   }
 }
 
+// The gap that a plan has to be ready for is 0 or negative.
+pub type ReadyError = | ready_gap_below_one
+
+ReadyError is Shown {
+  fn text(self) -> Text { "the gap to be ready for has to be at least 1" }
+}
+
 // Returns a cycle in which member i comes around at least once in every `gaps[i]` slots. It always
 // finds one if the shares, 1/gap each, total a half or less, and often when they total more. Of
 // all the doubling series, it uses the one that leaves the largest share spare.
@@ -55,7 +62,7 @@ pub fn plan(gaps: [Int]) -> Cycle fails PlanError uses nothing {
     every base: Int { not bases.fits(base, gaps) }
   }
 
-  claim if succeeds { bases.is_chosen(result.base(), gaps) }
+  claim if succeeds { bases.is_chosen(result.base(), gaps, Int.max_value()) }
   claim if succeeds { result.turns.size == gaps.size }
   claim if succeeds {
     every member, gap in gaps {
@@ -70,9 +77,47 @@ pub fn plan(gaps: [Int]) -> Cycle fails PlanError uses nothing {
   claim terminates
   claim never panics except ["deep recursion"]
 
+  plan_ready_for(gaps, Int.max_value()) catch ReadyError(_) { never }
+}
+
+// Plans as `plan` does, but only on a series that starts at or below `ready_gap`. Until someone
+// leaves or changes, a newcomer with at least that gap always gets in if all the shares, with its
+// own, total a half or less.
+pub fn plan_ready_for(gaps: [Int], ready_gap: Int) -> Cycle fails PlanError | ReadyError
+    uses nothing {
+  spec is_valid = ready_gap >= 1 and demand.are_valid(gaps)
+
+  claim (fails :ready_gap_below_one) == (ready_gap < 1)
+  claim (fails :gap_below_one(_)) == (ready_gap >= 1 and not demand.are_valid(gaps))
+  claim if fails :gap_below_one(member) {
+    member < gaps.size and gaps[member] < 1 and demand.are_valid(gaps[..member])
+  }
+
+  claim (fails :overloaded) == (is_valid and demand.exceeds_all_slots(gaps))
+  claim if is_valid and demand.is_half_or_less(gaps) { succeeds }
+  claim if fails :not_found {
+    every base: Int { start_of(base) > ready_gap or not bases.fits(base, gaps) }
+  }
+
+  claim if succeeds { bases.is_chosen(result.base(), gaps, ready_gap) }
+  claim if succeeds { result.turns.size == gaps.size }
+  claim if succeeds {
+    every member, gap in gaps {
+      result.turns[member].period == rounded(result.base(), gap) <= gap
+    }
+  }
+
+  claim if succeeds {
+    result.length == 1 or any gap in gaps { result.length <= gap }
+  }
+
+  claim terminates
+  claim never panics except ["deep recursion"]
+
+  if ready_gap < 1 { fail :ready_gap_below_one }
   if gaps.find_where(gap => gap < 1) is some(member) { fail :gap_below_one(member) }
   if demand.is_overloaded(gaps) { fail :overloaded }
-  base = bases.choose(gaps) else fail :not_found
+  base = bases.choose(gaps, ready_gap) else fail :not_found
 
   var cycle = cycles.empty(base)
   for member, gap in gaps {

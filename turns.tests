@@ -90,3 +90,29 @@ test "each refusal says what went wrong" {
   expect "{AdmitError.no_room}"
     == "no spare turn in this cycle's series is frequent enough, but a new plan may fit"
 }
+
+test "a plan that's ready for a gap admits it" {
+  var cycle = plan_ready_for([1001], 1000)
+  expect cycle.length == 1000 and cycle.admit(1000) == 1
+
+  cycle = plan_ready_for([1001], 5)
+  expect cycle.admit(5) == 1
+  expect cycle.turns.map(turn => turn.period) == [768, 3]
+}
+
+test "being ready for a gap above the best series' start changes nothing" {
+  cycle = plan_ready_for([1001], each(1001, 2000))
+  expect cycle.turns == plan([1001]).turns and cycle.spare() == plan([1001]).spare()
+}
+
+test "no schedule is found if no series that starts low enough fits" {
+  expect plan_ready_for([3, 3, 3], 3).turns.map(turn => turn.period) == [3, 3, 3]
+  expect plan_ready_for([3, 3, 3], 2) fails :not_found
+  expect plan_ready_for([1, 2], 1) fails :overloaded
+}
+
+test "a named gap below 1 is refused before anything else" {
+  gaps: List<Int> = each([1, 2], [0], [2, 3, 6], [])
+  expect plan_ready_for(gaps, each(0, Int.min_value())) fails :ready_gap_below_one
+  expect "{ReadyError.ready_gap_below_one}" == "the gap to be ready for has to be at least 1"
+}

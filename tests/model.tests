@@ -1,6 +1,6 @@
 // Compares the package with a slow planner that tries every base on a written-out table.
 
-import turns { Cycle, plan }
+import turns { Cycle, plan, plan_ready_for }
 
 // A multiple of every gap and period up to 16.
 const span = 720_720
@@ -31,9 +31,9 @@ data Choice { base: Int, spare: Int }
 
 // Of the bases that leave most spare, it takes those with the longest shortest period. They give
 // the same periods, and the lowest of them is where their series starts.
-fn choose_by_table(gaps: [Int]) -> Choice? {
+fn choose_by_table(gaps: [Int], ready_gap: Int = 16) -> Choice? {
   shortest = gaps.min() else 1
-  bases = List.filled_by(shortest, i => i + 1)
+  bases = List.filled_by(min(shortest, ready_gap), i => i + 1)
   choices = bases.filter_map(base => Choice { base, spare: try deal_by_table(gaps, base) })
   choices.max_by(choice => (choice.spare, round_down(shortest, choice.base), -choice.base))
 }
@@ -72,7 +72,31 @@ fn expect_same_as_model(gaps: [Int]) {
     return
   }
 
-  cycle = plan(gaps)
+  expect_planned_on(plan(gaps), gaps, best)
+}
+
+fn expect_ready_like_model(gaps: [Int], ready_gap: Int) {
+  needed = gaps.sum(gap => span / gap)
+  if needed > span {
+    expect plan_ready_for(gaps, ready_gap) fails :overloaded
+    return
+  }
+
+  best = choose_by_table(gaps, ready_gap) else {
+    expect 2 * needed > span
+    expect plan_ready_for(gaps, ready_gap) fails :not_found
+    return
+  }
+
+  cycle = plan_ready_for(gaps, ready_gap)
+  expect_planned_on(cycle, gaps, best)
+  for gap in ready_gap..=16 {
+    var joined = copy cycle
+    if 2 * (needed + span / gap) <= span { expect joined.admit(gap) == gaps.size }
+  }
+}
+
+fn expect_planned_on(cycle: Cycle, gaps: [Int], best: Choice) {
   expect cycle.spare_count() * (span / cycle.length) == best.spare
   expect cycle.turns.map(turn => turn.period) == gaps.map(gap => round_down(gap, best.base))
   expect_no_long_wait(cycle, gaps)
@@ -117,6 +141,19 @@ test "every group of up to three members, in every order" {
 test "any group, as it grows" (drawn: [Gap]) {
   gaps = drawn.map(gap => Int(gap))
   for size in 0..=gaps.size { expect_same_as_model(gaps[..size]) }
+}
+
+test "every pair of members, ready for every gap" {
+  for a in 1..=16 {
+    for b in 1..=16 {
+      for ready_gap in 1..=16 { expect_ready_like_model([a, b], ready_gap) }
+    }
+  }
+}
+
+test "any group, ready for any gap, as it grows" (drawn: [Gap], ready_gap: Gap) {
+  gaps = drawn.map(gap => Int(gap))
+  for size in 0..=gaps.size { expect_ready_like_model(gaps[..size], ready_gap) }
 }
 
 test "newcomers get in when a spare run is frequent enough, and disturb nobody" (
