@@ -72,6 +72,8 @@ pub fn choose(gaps: [Int], ready_gap: Int) -> Int? {
     // If the smallest share is more than all the slots, so is every other.
     prove every other in 1..=shortest {
       if start_of(other) <= ready_gap { load(other, gaps) > other * lane_weight }
+    } by {
+      larger_share_overflows(best, other, load(other, gaps))
     }
 
     return none
@@ -278,6 +280,12 @@ proof fn smaller_share_beats_range(
   prove every base in low + 1..=high {
     start_of(base) > ready_gap or better.load * base < load(base, gaps) * better.base
   }
+}
+
+proof fn larger_share_overflows(trial: Trial, base: Int, total: Int) {
+  require base >= 1, trial.load > trial.base * lane_weight, trial.load * base <= total * trial.base
+
+  claim total > base * lane_weight
 }
 
 // A base has the savings of the steps that were taken to reach it, and of any others that tie.
