@@ -1,10 +1,19 @@
 // Spare slots are reported as runs, which can be counted without visiting their slots.
 
+import ./turn { Turn }
+
 // `count` slots in a row from `offset`, which come again every `period` slots.
 pub data Run { offset: Int, count: Int, period: Int }
   where 0 <= offset < period, 1 <= count <= period - offset
 
 pub fn Run.has(self, slot: Int) -> Bool { @offset <= slot.floor_mod(@period) < @offset + @count }
+
+internal fn Run.first(self) -> Turn { Turn { offset: @offset, period: @period } }
+
+// A run is made of one turn for each of its offsets.
+pub spec fn Run.holds(self, turn: Turn) -> Bool {
+  turn.period == @period and @offset <= turn.offset < @offset + @count
+}
 
 pub spec fn are_most_frequent_first(runs: [Run]) -> Bool {
   every i in 0..runs.size {

@@ -188,3 +188,24 @@ test "any Ints get an answer, and a cycle agrees with itself at any slot" (gaps:
   expect cycle.spare().any(run => run.has(slot)) == (cycle.owner(slot) is none)
   expect cycle.spare_count() == cycle.length - cycle.turns.sum(turn => cycle.length / turn.period)
 }
+
+// A turn's parts of a longer period, in the order that they're dealt.
+fn offsets_in_order(offset: Int, from: Int, period: Int) -> List<Int> {
+  if from == period { return [offset] }
+  offsets_in_order(offset, 2 * from, period) + offsets_in_order(offset + from, 2 * from, period)
+}
+
+// Callers get a cycle back by repeating their calls, so these offsets mustn't change.
+test "until someone leaves or changes, each member gets the first spare turn" (drawn: [u8]) {
+  base = each(1, 3, 5)
+  var cycle = plan([8 * base])
+  for gap in drawn.map(extra => base + extra % 40) {
+    period = round_down(gap, base)
+    offsets =
+      List.filled_by(base, lane => lane).flat_map(lane => offsets_in_order(lane, base, period))
+    offset = offsets.first_where(at => 64.all_below(lap => cycle.owner(at + lap * period) is none))
+      else continue
+    newcomer = cycle.admit(gap)
+    expect cycle.turns[newcomer] == turns.Turn { offset, period }
+  }
+}
