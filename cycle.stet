@@ -1,7 +1,7 @@
 // A schedule: who owns each slot, and which slots are spare.
 
 import ./pool { Pool }
-import ./run { Run, are_most_frequent_first, runs_add_up }
+import ./run { Run, are_most_frequent_first, have_rising_periods, runs_add_up }
 import ./series { is_in_series, lane_weight, rounded, weight }
 import ./turn { Turn }
 
@@ -32,7 +32,6 @@ pub type Cycle {
   }
   claim every turn, member in @member_by_turn { member < @turns.size and @turns[member] == turn }
   claim is_in_series(@pool.base, @length)
-  claim @pool.has_no_period_over(@length)
   claim every turn in @turns {
     turn.period <= @length and is_in_series(@pool.base, turn.period)
   }
@@ -54,7 +53,7 @@ pub fn empty(base: Int) -> Cycle {
   require base >= 1
 
   claim result.turns.is_empty() and result.length == base
-  claim result.base() == base and result.room() == base * lane_weight
+  claim result.base() == base and result.room() == base * lane_weight and result.is_packed()
 
   Cycle { turns: [], length: base, member_by_turn: Map(), periods_in_use: [], pool: Pool.new(base) }
 }
@@ -79,13 +78,14 @@ pub fn Cycle.owner(self, slot: Int) -> Size? {
   none
 }
 
-// Returns all the slots that nobody owns, as at most 63 runs with the most frequent first.
+// Returns all the slots that nobody owns, as runs with the most frequent first.
 pub fn Cycle.spare(self) -> List<Run> {
   claim every slot: Int {
     result.count(run => run.has(slot)) == Int(@owner(slot) is none)
   }
 
-  claim result.size <= 63 and are_most_frequent_first(result)
+  claim are_most_frequent_first(result)
+  claim if @is_packed() { result.size <= 63 and have_rising_periods(result) }
   claim every run in result { @length % run.period == 0 } by {
     series.shorter_divides_longer(@base(), run.period, @length)
   }
@@ -125,7 +125,10 @@ pub fn Cycle.spare_count(self) -> Int {
 pub fn Cycle.admit(edit self, gap: Int) -> Size fails AdmitError {
   claim (fails :gap_below_one) == (gap < 1)
   claim succeeds == (old self).spare().any(run => run.period <= gap)
-  claim succeeds == (gap >= @base() and weight(@base(), gap) <= (old self).room())
+  claim if (old self).is_packed() {
+    @is_packed() and succeeds == (gap >= @base() and weight(@base(), gap) <= (old self).room())
+  }
+
   claim if fails { identical(self, old self) }
   claim if succeeds {
     result == old @turns.size and @turns.size == result + 1 and @turns[..result] == old @turns
@@ -166,6 +169,9 @@ pub spec fn Cycle.base(self) -> Int { @pool.base }
 
 // The weight of all the spare slots.
 pub spec fn Cycle.room(self) -> Int { @pool.room() }
+
+// Whether the spare slots are gathered up, as they always are until someone leaves or changes.
+pub spec fn Cycle.is_packed(self) -> Bool { @pool.is_packed() }
 
 // Going through slots 0 to `length - 1` again and again gives the same owners as counting on.
 pub proof fn repeats(cycle: Cycle, slot: Int) {

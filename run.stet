@@ -17,6 +17,12 @@ pub spec fn Run.holds(self, turn: Turn) -> Bool {
 
 pub spec fn are_most_frequent_first(runs: [Run]) -> Bool {
   every i in 0..runs.size {
+    every j in 0..i { runs[j].period <= runs[i].period }
+  }
+}
+
+pub spec fn have_rising_periods(runs: [Run]) -> Bool {
+  every i in 0..runs.size {
     every j in 0..i { runs[j].period < runs[i].period }
   }
 }

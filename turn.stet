@@ -30,3 +30,8 @@ pub fn split(turn: Turn) -> (Turn, Turn) {
   period = 2 * turn.period
   (Turn { offset: turn.offset, period }, Turn { offset: turn.offset + turn.period, period })
 }
+
+// Whether these are the two halves of some turn, in either order.
+pub spec fn are_halves(a: Turn, b: Turn) -> Bool {
+  a.period == b.period == 2 * (a.offset - b.offset).abs()
+}

@@ -63,7 +63,7 @@ pub fn plan(gaps: [Int]) -> Cycle fails PlanError uses nothing {
   }
 
   claim if succeeds { bases.is_chosen(result.base(), gaps, Int.max_value()) }
-  claim if succeeds { result.turns.size == gaps.size }
+  claim if succeeds { result.turns.size == gaps.size and result.is_packed() }
   claim if succeeds {
     every member, gap in gaps {
       result.turns[member].period == rounded(result.base(), gap) <= gap
@@ -100,7 +100,7 @@ pub fn plan_ready_for(gaps: [Int], ready_gap: Int) -> Cycle fails PlanError | Re
   }
 
   claim if succeeds { bases.is_chosen(result.base(), gaps, ready_gap) }
-  claim if succeeds { result.turns.size == gaps.size }
+  claim if succeeds { result.turns.size == gaps.size and result.is_packed() }
   claim if succeeds {
     every member, gap in gaps {
       result.turns[member].period == rounded(result.base(), gap) <= gap
@@ -122,7 +122,7 @@ pub fn plan_ready_for(gaps: [Int], ready_gap: Int) -> Cycle fails PlanError | Re
   var cycle = cycles.empty(base)
   for member, gap in gaps {
     invariant cycle.base() == base and cycle.room() >= bases.load(base, gaps[member..])
-    invariant cycle.turns.size == member
+    invariant cycle.turns.size == member and cycle.is_packed()
 
     _ = cycle.admit(gap) catch _ { never }
   }
