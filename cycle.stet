@@ -49,13 +49,16 @@ AdmitError is Shown {
 }
 
 // Returns a cycle with no members, whose periods will all be the base times a power of two.
-pub fn empty(base: Int) -> Cycle {
+pub fn empty(base: Int, capacity: Size = 0) -> Cycle {
   require base >= 1
 
   claim result.turns.is_empty() and result.length == base
   claim result.base() == base and result.room() == base * lane_weight and result.is_packed()
 
-  Cycle { turns: [], length: base, member_by_turn: Map(), periods_in_use: [], pool: Pool.new(base) }
+  var turns = List<Turn>(), member_by_turn = Map<Turn, Size>()
+  turns.reserve(capacity)
+  member_by_turn.reserve(capacity)
+  Cycle { turns, length: base, member_by_turn, periods_in_use: [], pool: Pool.new(base) }
 }
 
 // Returns the member that owns a slot, or none if it's spare. Any Int is a slot, so a running

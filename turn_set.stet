@@ -1,5 +1,5 @@
-// A set of turns. Those with the same period and neighboring offsets are stored as one run, so it
-// can hold all the lanes of any base. Every call but `runs` takes a few lookups in a sorted map.
+// A set of turns. Those with the same period and neighboring offsets can be stored as one run, so
+// it can hold all the lanes of any base. Every call but `runs` takes a few lookups in a sorted map.
 
 import sorted { SortedMap }
 import ./run { Run }
@@ -10,11 +10,11 @@ pub type TurnSet { by_start: SortedMap<(Int, Int), Run> }
   claim @by_start.is_valid()
   claim every entry in @by_start.entries() { entry.key == (entry.value.period, entry.value.offset) }
 
-  // Runs of the same period don't overlap, or even touch.
+  // Runs of the same period don't overlap.
   claim every a in @by_start.entries() {
     every b in @by_start.entries() {
       if a.value.period == b.value.period and a.value.offset < b.value.offset {
-        a.value.offset + a.value.count < b.value.offset
+        a.value.offset + a.value.count <= b.value.offset
       }
     }
   }
@@ -33,15 +33,25 @@ pub fn TurnSet.has(self, turn: Turn) -> Bool {
   @run_with(turn.period, turn.offset) is not none
 }
 
+// Adds a turn as a run of its own.
 pub fn TurnSet.add(edit self, turn: Turn) {
   proved require not @holds(turn)
 
   claim has_one_more(self, old self, turn)
 
+  @put(Run { offset: turn.offset, count: 1, period: turn.period })
+}
+
+// Adds a turn, and makes one run of it and any that it touches.
+pub fn TurnSet.add_and_join(edit self, turn: Turn) {
+  proved require not @holds(turn)
+
+  claim has_one_more(self, old self, turn)
+
   var offset = turn.offset, end = turn.offset + 1
-  if @run_with(turn.period, offset - 1) is some(before) { offset = before.offset }
-  if @by_start.remove((turn.period, end)) is some(after) { end += after.count }
-  _ = @by_start.put((turn.period, offset), Run { offset, count: end - offset, period: turn.period })
+  if @take_run_with(turn.period, offset - 1) is some(before) { offset = before.offset }
+  if @take_run_with(turn.period, end) is some(after) { end += after.count }
+  @put(Run { offset, count: end - offset, period: turn.period })
 }
 
 pub fn TurnSet.remove(edit self, turn: Turn) {
@@ -49,18 +59,11 @@ pub fn TurnSet.remove(edit self, turn: Turn) {
 
   claim has_one_more(old self, self, turn)
 
-  run = @run_with(turn.period, turn.offset) else never
+  run = @take_run_with(turn.period, turn.offset) else never
   before = turn.offset - run.offset
   after = run.count - before - 1
-  _ = @by_start.remove((run.period, run.offset))
-  if before > 0 {
-    _ = @by_start.put((run.period, run.offset), Run { ..run, count: before })
-  }
-
-  if after > 0 {
-    offset = turn.offset + 1
-    _ = @by_start.put((run.period, offset), Run { ..run, offset, count: after })
-  }
+  if before > 0 { @put(Run { ..run, count: before }) }
+  if after > 0 { @put(Run { ..run, offset: turn.offset + 1, count: after }) }
 }
 
 // Returns a turn with the longest period that's at most the gap.
@@ -96,6 +99,15 @@ pub fn TurnSet.runs(self) -> List<Run> {
   claim result == @run_list()
 
   @by_start.values()
+}
+
+fn TurnSet.put(edit self, run: Run) { _ = @by_start.put((run.period, run.offset), run) }
+
+fn TurnSet.take_run_with(edit self, period: Int, offset: Int) -> Run? {
+  // Dealing always takes a run's first turn, which only needs this one lookup.
+  if @by_start.remove((period, offset)) is some(run) { return run }
+  run = try @run_with(period, offset)
+  @by_start.remove((period, run.offset))
 }
 
 fn TurnSet.run_with(self, period: Int, offset: Int) -> Run? {

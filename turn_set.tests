@@ -4,20 +4,20 @@ test "a turn taken from the middle of a run splits it, and putting it back joins
   var set = TurnSet.of(all)
   set.remove(Turn { offset: 5, period: top })
   expect set.runs() == [Run { ..all, count: 5 }, Run { ..all, offset: 6, count: top - 6 }]
-  set.add(Turn { offset: 5, period: top })
+  set.add_and_join(Turn { offset: 5, period: top })
   expect set.runs() == [all]
 }
 
-test "it agrees with a list of turns" (flips: [(u8, u8)], slot: Int) {
+test "it agrees with a list of turns" (flips: [(u8, u8, Bool)], slot: Int) {
   var set = TurnSet.of(Run { offset: 0, count: 5, period: 5 })
   var list = List.filled_by(5, offset => Turn { offset, period: 5 })
-  for (a, b) in flips {
+  for (a, b, joins) in flips {
     turn = Turn { offset: b % (a % 5 + 1), period: a % 5 + 1 }
     expect set.has(turn) == list.has(turn)
     if list.find(turn) is some(at) {
       set.remove(list.remove(at))
     } else {
-      set.add(turn)
+      if joins { set.add_and_join(turn) } else { set.add(turn) }
       list.push(turn)
     }
 

@@ -119,7 +119,7 @@ pub fn plan_ready_for(gaps: [Int], ready_gap: Int) -> Cycle fails PlanError | Re
   if demand.is_overloaded(gaps) { fail :overloaded }
   base = bases.choose(gaps, ready_gap) else fail :not_found
 
-  var cycle = cycles.empty(base)
+  var cycle = cycles.empty(base, gaps.size)
   for member, gap in gaps {
     invariant cycle.base() == base and cycle.room() >= bases.load(base, gaps[member..])
     invariant cycle.turns.size == member and cycle.is_packed()
