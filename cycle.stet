@@ -1,6 +1,7 @@
 // A schedule: who owns each slot, and which slots are spare.
 
 import ./pool { Pool }
+import ./roster { Roster }
 import ./run { Run, are_most_frequent_first, have_rising_periods, runs_add_up }
 import ./series { is_in_series, lane_weight, rounded, weight }
 import ./turn { Turn }
@@ -10,12 +11,11 @@ type Period = Int where it >= 1
 // A cycle stores one turn for each member and never lists its slots, so its size doesn't depend on
 // its length.
 pub type Cycle {
-  // Each member's turn. Members are numbered from 0, in the order that they joined.
-  pub readonly turns: List<Turn>,
+  // Each member's turn, or none if it has left. They're numbered from 0, in the order they joined.
+  pub readonly turns: List<Turn?>,
   // After this many slots, the schedule repeats.
   pub readonly length: Period,
-  member_by_turn: Map<Turn, Size>,
-  periods_in_use: List<Period>,
+  roster: Roster,
   pool: Pool,
 }
   // No slot is promised to two members.
@@ -24,16 +24,21 @@ pub type Cycle {
   // The pool has just the slots that nobody owns.
   claim every slot: Int { @pool.copies_of(slot) == Int(not is_taken(@turns, slot)) }
 
-  // A period is listed once however many members have it, which keeps `owner` fast.
-  claim @periods_in_use.all_distinct(period => period)
-
-  claim every member, turn in @turns {
-    @member_by_turn.get(turn) == member and @periods_in_use.has(turn.period)
+  claim every member, held in @turns {
+    if held is some(turn) { @roster.member_with(turn) == member }
   }
-  claim every turn, member in @member_by_turn { member < @turns.size and @turns[member] == turn }
+  claim every turn: Turn {
+    if @roster.member_with(turn) is some(member) { member < @turns.size and @turns[member] == turn }
+  }
+
+  // The length is the longest period of a present member, or the series' start if there is none.
+  claim @length == @pool.base
+    or any held in @turns { held is some(turn) and turn.period == @length }
   claim is_in_series(@pool.base, @length)
-  claim every turn in @turns {
-    turn.period <= @length and is_in_series(@pool.base, turn.period)
+  claim every held in @turns {
+    if held is some(turn) {
+      turn.period <= @length and is_in_series(@pool.base, turn.period)
+    }
   }
 
 // Why a newcomer was turned away.
@@ -48,6 +53,13 @@ AdmitError is Shown {
   }
 }
 
+// The number has left, or was never given.
+pub type LeaveError = | no_such_member
+
+LeaveError is Shown {
+  fn text(self) -> Text { "no such member" }
+}
+
 // Returns a cycle with no members, whose periods will all be the base times a power of two.
 pub fn empty(base: Int, capacity: Size = 0) -> Cycle {
   require base >= 1
@@ -55,10 +67,16 @@ pub fn empty(base: Int, capacity: Size = 0) -> Cycle {
   claim result.turns.is_empty() and result.length == base
   claim result.base() == base and result.room() == base * lane_weight and result.is_packed()
 
-  var turns = List<Turn>(), member_by_turn = Map<Turn, Size>()
+  var turns = List<Turn?>()
   turns.reserve(capacity)
-  member_by_turn.reserve(capacity)
-  Cycle { turns, length: base, member_by_turn, periods_in_use: [], pool: Pool.new(base) }
+  Cycle { turns, length: base, roster: Roster.new(capacity), pool: Pool.new(base) }
+}
+
+// Returns a member's turn, or none if that number has left or was never given.
+pub fn Cycle.turn_of(self, member: Int) -> Turn? {
+  claim result == if 0 <= member < @turns.size { @turns[member] } else { none }
+
+  try @turns.get(member)
 }
 
 // Returns the member that owns a slot, or none if it's spare. Any Int is a slot, so a running
@@ -66,19 +84,11 @@ pub fn empty(base: Int, capacity: Size = 0) -> Cycle {
 pub fn Cycle.owner(self, slot: Int) -> Size? {
   claim if result is some(member) { member < @turns.size }
   claim (result is none) == not is_taken(@turns, slot)
-  claim every member, turn in @turns { (result == member) == turn.has(slot) }
+  claim every member, turn in @turns { (result == member) == owns(turn, slot) }
   claim terminates
   claim never panics
 
-  for period in @periods_in_use {
-    turn = Turn { offset: slot.floor_mod(period), period }
-    if @member_by_turn.get(turn) is some(member) {
-      prove @turns[member].has(slot) and has_one_owner_at_most(@turns, slot)
-      return member
-    }
-  }
-
-  none
+  @roster.owner(slot)
 }
 
 // Returns all the slots that nobody owns, as runs with the most frequent first.
@@ -137,8 +147,11 @@ pub fn Cycle.admit(edit self, gap: Int) -> Size fails AdmitError {
     result == old @turns.size and @turns.size == result + 1 and @turns[..result] == old @turns
   }
 
-  claim if succeeds { @turns[result].period == rounded(@base(), gap) <= gap }
-  claim if succeeds { @length == max(old @length, @turns[result].period) }
+  claim if succeeds {
+    @turns[result] is some(turn) and turn.period == rounded(@base(), gap) <= gap
+  }
+
+  claim if succeeds { @length == max(old @length, rounded(@base(), gap)) }
   claim if succeeds { @room() == (old self).room() - weight(@base(), gap) }
   claim @base() == (old self).base()
   claim terminates
@@ -151,19 +164,37 @@ pub fn Cycle.admit(edit self, gap: Int) -> Size fails AdmitError {
   prove not @turns.has(turn)
   member = @turns.size
   @turns.push(turn)
-  @member_by_turn[turn] = member
-  @periods_in_use.push_unique(turn.period)
+  @roster.add(turn, member)
   @length = max(@length, turn.period)
   member
 }
 
-spec fn is_taken(turns: [Turn], slot: Int) -> Bool {
-  any turn in turns { turn.has(slot) }
+// Makes a member's slots spare. Everyone else keeps their turn and their number, and this number is
+// never given again. The cycle may get shorter.
+pub fn Cycle.leave(edit self, member: Int) fails LeaveError {
+  claim fails == ((old self).turn_of(member) is none)
+  claim if fails { identical(self, old self) }
+  claim if succeeds { @turns == (old @turns).with_item_at(member, none) }
+  claim @base() == (old self).base()
+  claim terminates
+  claim never panics
+
+  turn = @turn_of(member) else fail :no_such_member
+  @pool.release(turn)
+  @turns[member] = none
+  @roster.remove(turn)
+  @length = @roster.longest_period() else @pool.base
 }
 
-spec fn has_one_owner_at_most(turns: [Turn], slot: Int) -> Bool {
+spec fn owns(turn: Turn?, slot: Int) -> Bool { turn is some(held) and held.has(slot) }
+
+spec fn is_taken(turns: [Turn?], slot: Int) -> Bool {
+  any turn in turns { owns(turn, slot) }
+}
+
+spec fn has_one_owner_at_most(turns: [Turn?], slot: Int) -> Bool {
   every i in 0..turns.size {
-    every j in 0..i { not (turns[i].has(slot) and turns[j].has(slot)) }
+    every j in 0..i { not (owns(turns[i], slot) and owns(turns[j], slot)) }
   }
 }
 
@@ -184,10 +215,14 @@ pub proof fn repeats(cycle: Cycle, slot: Int) {
 }
 
 pub proof fn turns_repeat(cycle: Cycle, slot: Int) {
-  claim every turn in cycle.turns {
-    slot.floor_mod(cycle.length).floor_mod(turn.period) == slot.floor_mod(turn.period)
+  claim every held in cycle.turns {
+    if held is some(turn) {
+      slot.floor_mod(cycle.length).floor_mod(turn.period) == slot.floor_mod(turn.period)
+    }
   } by {
-    series.shorter_divides_longer(cycle.base(), turn.period, cycle.length)
+    if held is some(turn) {
+      series.shorter_divides_longer(cycle.base(), turn.period, cycle.length)
+    }
   }
 }
 

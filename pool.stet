@@ -7,7 +7,7 @@
 
 import ./run { Run, are_most_frequent_first, have_rising_periods }
 import ./series { doublings, is_in_series, lane_weight, rounded, weight }
-import ./turn { Turn, are_halves, split }
+import ./turn { Turn, are_halves, split, unsplit }
 import ./turn_set { TurnSet }
 
 pub type Pool { pub readonly base: Int, spare: TurnSet } where base >= 1
@@ -64,6 +64,34 @@ pub fn Pool.deal(edit self, gap: Int) -> Turn? {
   turn
 }
 
+// Takes back a turn that was dealt.
+pub fn Pool.release(edit self, turn: Turn) {
+  proved require @has_dealt(turn)
+
+  claim @base == old @base
+  claim every slot: Int {
+    @copies_of(slot) == (old self).copies_of(slot) + Int(turn.has(slot))
+  }
+
+  whole = @widen(turn, @base)
+  if whole.period == @base { @spare.add_and_join(whole) } else { @spare.add(whole) }
+}
+
+// Joins a dealt turn with its other half for as long as that's spare, until it suits the gap.
+fn Pool.widen(edit self, turn: Turn, gap: Int) -> Turn {
+  proved require @has_dealt(turn), gap >= @base
+
+  var joined = turn
+  while joined.period > gap {
+    (whole, other) = unsplit(joined)
+    if not @spare.has(other) { break }
+    @spare.remove(other)
+    joined = whole
+  }
+
+  joined
+}
+
 // Returns the spare slots as runs, the most frequent first.
 pub fn Pool.runs(self) -> List<Run> {
   claim every slot: Int { result.count(run => run.has(slot)) == @copies_of(slot) }
@@ -82,6 +110,13 @@ pub spec fn Pool.holds(self, turn: Turn) -> Bool { @spare.holds(turn) }
 
 // How many times the pool could give out this slot.
 pub spec fn Pool.copies_of(self, slot: Int) -> Int { @spare.copies_of(slot) }
+
+// Whether a turn is in the series, and none of its slots is spare.
+pub spec fn Pool.has_dealt(self, turn: Turn) -> Bool {
+  is_in_series(@base, turn.period) and every slot: Int {
+    if turn.has(slot) { @copies_of(slot) == 0 }
+  }
+}
 
 pub spec fn Pool.has_turn_within(self, gap: Int) -> Bool {
   any turn: Turn { @spare.holds(turn) and turn.period <= gap }

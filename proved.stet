@@ -54,7 +54,7 @@ pub proof fn order_changes_no_period(gaps: [Int], reordered: [Int]) {
   claim (plan(gaps) fails :not_found) == (plan(reordered) fails :not_found)
   claim if plan(gaps) returns a and plan(reordered) returns b {
     a.base() == b.base() and every i, gap in gaps {
-      every j, other in reordered { gap != other or a.turns[i].period == b.turns[j].period }
+      every j, other in reordered { gap != other or a.turns[i]?.period == b.turns[j]?.period }
     }
   }
 
@@ -77,11 +77,11 @@ spec fn comes_within(cycle: Cycle, member: Int, start: Int, gap: Int) -> Bool {
 }
 
 proof fn comes_within_period(cycle: Cycle, member: Int, start: Int, gap: Int) {
-  require 0 <= member < cycle.turns.size, cycle.turns[member].period <= gap
+  require 0 <= member < cycle.turns.size, cycle.turns[member] is some(held) and held.period <= gap
 
   claim comes_within(cycle, member, start, gap)
 
-  turn = cycle.turns[member]
+  turn = cycle.turns[member] else return
   ahead = (turn.offset - start).floor_mod(turn.period)
   prove (start + ahead).floor_mod(turn.period) == turn.offset
   cycles.turns_repeat(cycle, start + ahead)

@@ -31,6 +31,21 @@ pub fn split(turn: Turn) -> (Turn, Turn) {
   (Turn { offset: turn.offset, period }, Turn { offset: turn.offset + turn.period, period })
 }
 
+// Returns the turn that this one was split from, and the other half of it.
+pub fn unsplit(half: Turn) -> (Turn, Turn) {
+  require half.period % 2 == 0
+
+  claim 2 * result.0.period == half.period and are_halves(half, result.1)
+  claim every slot: Int {
+    Int(half.has(slot)) + Int(result.1.has(slot)) == Int(result.0.has(slot))
+  }
+
+  period = half.period / 2
+  whole = Turn { offset: half.offset % period, period }
+  (first, second) = split(whole)
+  (whole, if half == first { second } else { first })
+}
+
 // Whether these are the two halves of some turn, in either order.
 pub spec fn are_halves(a: Turn, b: Turn) -> Bool {
   a.period == b.period == 2 * (a.offset - b.offset).abs()

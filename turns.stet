@@ -20,6 +20,7 @@ pub type Cycle = cycles.Cycle
 pub type Turn = turn_rules.Turn
 pub type Run = run.Run
 pub type AdmitError = cycles.AdmitError
+pub type LeaveError = cycles.LeaveError
 
 pub type PlanError =
   // This member's gap is 0 or negative. It's the first such.
@@ -66,7 +67,7 @@ pub fn plan(gaps: [Int]) -> Cycle fails PlanError uses nothing {
   claim if succeeds { result.turns.size == gaps.size and result.is_packed() }
   claim if succeeds {
     every member, gap in gaps {
-      result.turns[member].period == rounded(result.base(), gap) <= gap
+      result.turns[member] is some(turn) and turn.period == rounded(result.base(), gap) <= gap
     }
   }
 
@@ -103,7 +104,7 @@ pub fn plan_ready_for(gaps: [Int], ready_gap: Int) -> Cycle fails PlanError | Re
   claim if succeeds { result.turns.size == gaps.size and result.is_packed() }
   claim if succeeds {
     every member, gap in gaps {
-      result.turns[member].period == rounded(result.base(), gap) <= gap
+      result.turns[member] is some(turn) and turn.period == rounded(result.base(), gap) <= gap
     }
   }
 

@@ -13,7 +13,7 @@ test "gaps are rounded down to a doubling series" {
 }
 
 test "members keep the numbers that the caller gave them" {
-  expect plan([9, 2, 5]).turns.map(turn => turn.period) == [8, 2, 4]
+  expect plan([9, 2, 5]).turns.map(turn => turn?.period) == [8, 2, 4]
 }
 
 test "no members leave every slot spare" { expect owners(plan([])) == [none] }
@@ -78,7 +78,7 @@ test "a newcomer isn't told that there's no spare turn while there is one" {
 
 // Periods of 3 and 6 would leave half the slots spare too.
 test "of two series that leave as much spare, the longer shortest period wins" {
-  expect plan([4, 7]).turns.map(turn => turn.period) == [4, 4]
+  expect plan([4, 7]).turns.map(turn => turn?.period) == [4, 4]
 }
 
 test "each refusal says what went wrong" {
@@ -97,7 +97,7 @@ test "a plan that's ready for a gap admits it" {
 
   cycle = plan_ready_for([1001], 5)
   expect cycle.admit(5) == 1
-  expect cycle.turns.map(turn => turn.period) == [768, 3]
+  expect cycle.turns.map(turn => turn?.period) == [768, 3]
 }
 
 test "being ready for a gap above the best series' start changes nothing" {
@@ -106,7 +106,7 @@ test "being ready for a gap above the best series' start changes nothing" {
 }
 
 test "no schedule is found if no series that starts low enough fits" {
-  expect plan_ready_for([3, 3, 3], 3).turns.map(turn => turn.period) == [3, 3, 3]
+  expect plan_ready_for([3, 3, 3], 3).turns.map(turn => turn?.period) == [3, 3, 3]
   expect plan_ready_for([3, 3, 3], 2) fails :not_found
   expect plan_ready_for([1, 2], 1) fails :overloaded
 }

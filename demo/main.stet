@@ -5,9 +5,9 @@ data Sensor { name: Text, gap: Int }
 
 fn print_cycle(cycle: turns.Cycle, sensors: [Sensor]) {
   for member, sensor in sensors {
+    turn = cycle.turn_of(member) else continue
     row = draw_row(cycle, member)
-    period = cycle.turns[member].period
-    Console.print("{sensor.name.pad_end(9)} {row}  every {period}, allowed {sensor.gap}")
+    Console.print("{sensor.name.pad_end(9)} {row}  every {turn.period}, allowed {sensor.gap}")
   }
 
   Console.print(

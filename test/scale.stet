@@ -8,8 +8,9 @@ fn check_schedule(name: Str, gaps: [Int]) {
   start = Clock.monotonic()
   cycle = turns.plan(gaps)
   planned = Clock.monotonic()
-  for member, turn in cycle.turns {
-    if turn.period > gaps[member] or cycle.owner(turn.offset) != member {
+  for member, gap in gaps {
+    turn = cycle.turn_of(member) else panic("a member has no turn")
+    if turn.period > gap or cycle.owner(turn.offset) != member {
       panic("a member has no turn within its gap")
     }
   }

@@ -55,7 +55,7 @@ fn admit_like_model(edit cycle: Cycle, base: Int, gap: Int) -> Bool {
 
   newcomer = cycle.turns.size
   expect cycle.admit(gap) == newcomer
-  expect cycle.turns[newcomer].period == period
+  expect cycle.turns[newcomer]?.period == period
   true
 }
 
@@ -98,7 +98,7 @@ fn expect_ready_like_model(gaps: [Int], ready_gap: Int) {
 
 fn expect_planned_on(cycle: Cycle, gaps: [Int], best: Choice) {
   expect cycle.spare_count() * (span / cycle.length) == best.spare
-  expect cycle.turns.map(turn => turn.period) == gaps.map(gap => round_down(gap, best.base))
+  expect cycle.turns.map(turn => turn?.period) == gaps.map(gap => some(round_down(gap, best.base)))
   expect_no_long_wait(cycle, gaps)
   for gap in 1..=16 {
     var joined = copy cycle
@@ -181,12 +181,13 @@ test "shares that total exactly a half get a schedule" {
 
 test "any Ints get an answer, and a cycle agrees with itself at any slot" (gaps: [Int], slot: Int) {
   cycle = plan(gaps) catch _ { return }
-  for member, turn in cycle.turns {
+  held = cycle.turns.map(turn => turn else panic("a member has no turn"))
+  for member, turn in held {
     expect turn.period <= gaps[member] and cycle.owner(turn.offset) == member
   }
 
   expect cycle.spare().any(run => run.has(slot)) == (cycle.owner(slot) is none)
-  expect cycle.spare_count() == cycle.length - cycle.turns.sum(turn => cycle.length / turn.period)
+  expect cycle.spare_count() == cycle.length - held.sum(turn => cycle.length / turn.period)
 }
 
 // A turn's parts of a longer period, in the order that they're dealt.
