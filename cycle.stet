@@ -60,6 +60,28 @@ LeaveError is Shown {
   fn text(self) -> Text { "no such member" }
 }
 
+// Why a member's gap wasn't changed.
+pub type ChangeError =
+  // The number has left, or was never given.
+  | no_such_member
+  | gap_below_one
+  // No turn of the new period is made of just spare slots and the member's own.
+  | no_room
+  // There are such turns, but they all come after the member's next. Wait this many slots, which
+  // goes just past it, and ask again.
+  | not_yet(Int)
+
+ChangeError is Shown {
+  fn text(self) -> Text {
+    match self {
+      :no_such_member => LeaveError.no_such_member.text()
+      :gap_below_one => AdmitError.gap_below_one.text()
+      :no_room => "no room for a turn that frequent in this cycle's series"
+      :not_yet(wait) => "not yet, wait {wait.with_noun("slot", "slots")} and ask again"
+    }
+  }
+}
+
 // Returns a cycle with no members, whose periods will all be the base times a power of two.
 pub fn empty(base: Int, capacity: Size = 0) -> Cycle {
   require base >= 1
@@ -184,6 +206,50 @@ pub fn Cycle.leave(edit self, member: Int) fails LeaveError {
   @turns[member] = none
   @roster.remove(turn)
   @length = @roster.longest_period() else @pool.base
+}
+
+// Gives a member a turn whose period is the new gap, rounded down to the series. `slot` is the
+// first that hasn't been served yet. The member's next turn from there never gets later, and only
+// gets earlier if its period gets shorter. Nobody else's turn moves.
+pub fn Cycle.change_gap(edit self, member: Int, gap: Int, slot: Int) fails ChangeError {
+  spec before = (old self).turn_of(member)
+
+  claim (fails :no_such_member) == (before is none)
+  claim (fails :gap_below_one) == (before is not none and gap < 1)
+  claim if before is some(turn) and gap >= turn.period { succeeds }
+  claim if before is some(turn) and turn.period <= gap < 2 * turn.period {
+    identical(self, old self)
+  }
+
+  claim if before is some(turn) and fails :not_yet(wait) { wait == turn.wait_from(slot) + 1 }
+  claim if fails { identical(self, old self) }
+  claim if succeeds {
+    @turns == (old @turns).with_item_at(member, @turn_of(member))
+  }
+
+  claim if succeeds and before is some(turn) {
+    @turn_of(member) is some(changed)
+      and changed.period == rounded(@base(), gap) <= gap
+      and changed.wait_from(slot) <= turn.wait_from(slot)
+      and (gap < turn.period or changed.wait_from(slot) == turn.wait_from(slot))
+  }
+
+  claim @base() == (old self).base()
+  claim terminates
+  claim never panics
+
+  turn = @turn_of(member) else fail :no_such_member
+  if gap < 1 { fail :gap_below_one }
+  changed = @pool.exchange(turn, gap, slot) else {
+    if @pool.can_deal(gap) { fail :not_yet(turn.wait_from(slot) + 1) }
+    fail :no_room
+  }
+
+  if changed == turn { return }
+  @turns[member] = changed
+  @roster.remove(turn)
+  @roster.add(changed, member)
+  @length = @roster.longest_period() else never
 }
 
 spec fn owns(turn: Turn?, slot: Int) -> Bool { turn is some(held) and held.has(slot) }

@@ -7,7 +7,7 @@
 
 import ./run { Run, are_most_frequent_first, have_rising_periods }
 import ./series { doublings, is_in_series, lane_weight, rounded, weight }
-import ./turn { Turn, are_halves, split, unsplit }
+import ./turn { Turn, are_halves, split_from, unsplit }
 import ./turn_set { TurnSet }
 
 pub type Pool { pub readonly base: Int, spare: TurnSet } where base >= 1
@@ -53,15 +53,9 @@ pub fn Pool.deal(edit self, gap: Int) -> Turn? {
     }
   }
 
-  var turn = try @spare.sparsest_within(gap)
-  @spare.remove(turn)
-  while turn.period <= gap / 2 {
-    (kept, rest) = split(turn)
-    @spare.add(rest)
-    turn = kept
-  }
-
-  turn
+  spare = try @spare.sparsest_within(gap)
+  @spare.remove(spare)
+  @narrow(spare, gap, 0)
 }
 
 // Takes back a turn that was dealt.
@@ -77,6 +71,36 @@ pub fn Pool.release(edit self, turn: Turn) {
   if whole.period == @base { @spare.add_and_join(whole) } else { @spare.add(whole) }
 }
 
+// Swaps a dealt turn for one whose period is the rounded gap, and which comes no later from `slot`.
+// Returns none if no such turn can be made of the spare slots and its own.
+pub fn Pool.exchange(edit self, turn: Turn, gap: Int, slot: Int) -> Turn? {
+  proved require @has_dealt(turn)
+
+  if gap >= turn.period { return @narrow(turn, gap, slot) }
+  if gap < @base { return none }
+  if @can_widen(turn, gap) { return @widen(turn, gap) }
+
+  spare = try @sparsest_in_time(turn, gap, slot)
+  @spare.remove(spare)
+  moved = @narrow(spare, gap, slot)
+  @release(turn)
+  moved
+}
+
+// Splits a dealt turn as far as the gap allows, and keeps the part that comes first from `slot`.
+fn Pool.narrow(edit self, turn: Turn, gap: Int, slot: Int) -> Turn {
+  proved require @has_dealt(turn), gap >= turn.period
+
+  var kept = turn
+  while kept.period <= gap / 2 {
+    (sooner, later) = split_from(kept, slot)
+    @spare.add(later)
+    kept = sooner
+  }
+
+  kept
+}
+
 // Joins a dealt turn with its other half for as long as that's spare, until it suits the gap.
 fn Pool.widen(edit self, turn: Turn, gap: Int) -> Turn {
   proved require @has_dealt(turn), gap >= @base
@@ -90,6 +114,41 @@ fn Pool.widen(edit self, turn: Turn, gap: Int) -> Turn {
   }
 
   joined
+}
+
+// Whether `widen` would get all the way to the gap.
+fn Pool.can_widen(self, turn: Turn, gap: Int) -> Bool {
+  proved require @has_dealt(turn), gap >= @base
+
+  var joined = turn
+  while joined.period > gap {
+    (whole, other) = unsplit(joined)
+    if not @spare.has(other) { return false }
+    joined = whole
+  }
+
+  true
+}
+
+// Returns the sparsest spare turn that suits the gap and comes no later than `turn` from `slot`.
+fn Pool.sparsest_in_time(self, turn: Turn, gap: Int, slot: Int) -> Turn? {
+  wait = turn.wait_from(slot)
+  var limit = gap
+  while @spare.sparsest_within(limit) is some(sparsest) {
+    if @spare.soonest(sparsest.period, slot) is some(spare) and spare.wait_from(slot) <= wait {
+      return spare
+    }
+
+    limit = sparsest.period - 1
+  }
+
+  none
+}
+
+pub fn Pool.can_deal(self, gap: Int) -> Bool {
+  claim result == @has_turn_within(gap)
+
+  @spare.sparsest_within(gap) is not none
 }
 
 // Returns the spare slots as runs, the most frequent first.

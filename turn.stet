@@ -31,6 +31,17 @@ pub fn split(turn: Turn) -> (Turn, Turn) {
   (Turn { offset: turn.offset, period }, Turn { offset: turn.offset + turn.period, period })
 }
 
+// Splits a turn, and puts first the half that has its next slot at or after `slot`.
+pub fn split_from(turn: Turn, slot: Int) -> (Turn, Turn) {
+  require turn.period <= Int.max_value() / 2
+
+  claim result == split(turn) or (result.1, result.0) == split(turn)
+  claim result.0.wait_from(slot) == turn.wait_from(slot)
+
+  (first, second) = split(turn)
+  if first.wait_from(slot) < turn.period { (first, second) } else { (second, first) }
+}
+
 // Returns the turn that this one was split from, and the other half of it.
 pub fn unsplit(half: Turn) -> (Turn, Turn) {
   require half.period % 2 == 0

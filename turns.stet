@@ -21,6 +21,7 @@ pub type Turn = turn_rules.Turn
 pub type Run = run.Run
 pub type AdmitError = cycles.AdmitError
 pub type LeaveError = cycles.LeaveError
+pub type ChangeError = cycles.ChangeError
 
 pub type PlanError =
   // This member's gap is 0 or negative. It's the first such.

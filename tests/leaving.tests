@@ -16,6 +16,7 @@ test "freed slots join up, but scattered ones make no frequent turn" {
   absent = each(1, 5, -1, Int.min_value(), Int.max_value())
   expect cycle.turn_of(absent) is none
   expect cycle.leave(absent) fails :no_such_member
+  expect cycle.change_gap(absent, each(0, 4), 0) fails :no_such_member
   expect "{LeaveError.no_such_member}" == "no such member"
 }
 
