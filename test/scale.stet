@@ -1,4 +1,4 @@
-// Plans for a million members, in the shapes that are hardest for each part of the package.
+// Runs a million members, in the shapes that are hardest for each part of the package.
 import random
 import turns
 
@@ -29,6 +29,52 @@ fn check_refusal(name: Str, gaps: [Int], expected: turns.PlanError) {
   panic("a plan that should have been refused wasn't")
 }
 
+fn shuffled(first: Int, edit rng: random.Rng) -> List<Int> {
+  var numbers = List.filled_by(members, i => first + i)
+  rng.shuffle(edit numbers)
+  numbers
+}
+
+// Every member is replaced, and then all the newcomers leave too.
+fn check_turnover(name: Str, gap: Int, series_start: Int, edit rng: random.Rng) {
+  start = Clock.monotonic()
+  var cycle = turns.plan(List.filled(members, gap))
+  for at, member in shuffled(0, edit rng) {
+    cycle.leave(member)
+    if cycle.admit(gap) != members + at { panic("a newcomer didn't get the next number") }
+  }
+
+  for member in shuffled(members, edit rng) { cycle.leave(member) }
+  if cycle.length != series_start or cycle.spare().size != 1 { panic("freed slots didn't join up") }
+  if cycle.admit(series_start) != 2 * members { panic("a newcomer didn't get the next number") }
+  Console.print("{name}: took {Clock.monotonic() - start}")
+}
+
+// Half of the members leave in pairs, which scatters 250,000 spare runs. The rest then speed up.
+fn check_changes(edit rng: random.Rng) {
+  gap = 1 << 20
+  var cycle = turns.plan(List.filled(members, gap))
+  for member in 0..members {
+    if member % 4 < 2 { cycle.leave(member) }
+  }
+
+  start = Clock.monotonic()
+  var waits = 0
+  for member in shuffled(0, edit rng) {
+    turn = cycle.turn_of(member) else continue
+    cycle.change_gap(member, gap / 2, turn.offset) catch :not_yet(wait) {
+      waits += 1
+      cycle.change_gap(member, gap / 2, turn.offset + wait)
+    }
+  }
+
+  if cycle.length != gap / 2 or cycle.spare_count() != (gap - members) / 2 {
+    panic("a change didn't take effect")
+  }
+
+  Console.print("changes: took {Clock.monotonic() - start}, and {waits} had to wait")
+}
+
 fn main() {
   var rng = random.new(1)
   check_schedule("full", List.filled(members, members))
@@ -44,4 +90,8 @@ fn main() {
     List.filled_by(members - 1, i => (i + 1) * (i + 2)) + [members],
     :not_found,
   )
+
+  check_turnover("turnover in one lane", 2_097_152, 1, edit rng)
+  check_turnover("turnover of whole lanes", Int.max_value(), Int.max_value(), edit rng)
+  check_changes(edit rng)
 }
