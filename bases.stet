@@ -223,7 +223,7 @@ fn total_weight(base: Int, gaps: [Int]) -> i128 {
 }
 
 // Shares that total a half or less fit on any base that isn't longer than a gap.
-proof fn half_fits(base: Int, gaps: [Int]) {
+pub proof fn half_fits(base: Int, gaps: [Int]) {
   require base >= 1, every gap in gaps { base <= gap <= Int.max_value() }
 
   claim if demand.is_half_or_less(gaps) { fits(base, gaps) }

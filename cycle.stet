@@ -1,10 +1,11 @@
 // A schedule: who owns each slot, and which slots are spare.
 
+import sorted
 import ./pool { Pool }
 import ./roster { Roster }
 import ./run { Run, are_most_frequent_first, have_rising_periods, runs_add_up }
 import ./series { is_in_series, lane_weight, rounded, weight }
-import ./turn { Turn }
+import ./turn { Turn, has_all_or_none, has_both_or_neither, unsplit }
 
 type Period = Int where it >= 1
 
@@ -122,6 +123,7 @@ pub fn Cycle.spare(self) -> List<Run> {
   claim are_most_frequent_first(result)
   claim if @is_packed() { result.size <= 63 and have_rising_periods(result) }
   claim every run in result { @length % run.period == 0 } by {
+    spare_turn_fits_length(self, run.first())
     series.shorter_divides_longer(@base(), run.period, @length)
   }
 
@@ -157,9 +159,12 @@ pub fn Cycle.spare_count(self) -> Int {
 // Gives a newcomer a turn out of the spare slots, and returns its number. That takes a spare run
 // whose period is at most the gap. Nobody else's turn moves and the series stays the same, so even
 // a nearly empty cycle may have no room where a new plan would. The cycle may get longer.
+//
+// A sorted map's `count_one_more` only panics at 2^48 entries, long after memory has run out.
 pub fn Cycle.admit(edit self, gap: Int) -> Size fails AdmitError {
   claim (fails :gap_below_one) == (gap < 1)
   claim succeeds == (old self).spare().any(run => run.period <= gap)
+  claim succeeds == (old self).has_turn_within(gap)
   claim if (old self).is_packed() {
     @is_packed() and succeeds == (gap >= @base() and weight(@base(), gap) <= (old self).room())
   }
@@ -177,7 +182,7 @@ pub fn Cycle.admit(edit self, gap: Int) -> Size fails AdmitError {
   claim if succeeds { @room() == (old self).room() - weight(@base(), gap) }
   claim @base() == (old self).base()
   claim terminates
-  claim never panics
+  claim never panics except [sorted.SortedMap.count_one_more]
 
   if gap < 1 { fail :gap_below_one }
   turn = @pool.deal(gap) else fail :no_room
@@ -199,7 +204,7 @@ pub fn Cycle.leave(edit self, member: Int) fails LeaveError {
   claim if succeeds { @turns == (old @turns).with_item_at(member, none) }
   claim @base() == (old self).base()
   claim terminates
-  claim never panics
+  claim never panics except [sorted.SortedMap.count_one_more]
 
   turn = @turn_of(member) else fail :no_such_member
   @pool.release(turn)
@@ -221,7 +226,18 @@ pub fn Cycle.change_gap(edit self, member: Int, gap: Int, slot: Int) fails Chang
     identical(self, old self)
   }
 
-  claim if before is some(turn) and fails :not_yet(wait) { wait == turn.wait_from(slot) + 1 }
+  claim if fails :no_room {
+    every wanted: Turn { not (old self).could_take(member, gap, wanted) }
+  }
+
+  claim if before is some(turn) and fails :not_yet(wait) {
+    wait == turn.wait_from(slot) + 1
+      and (any wanted: Turn { (old self).could_take(member, gap, wanted) })
+      and every wanted: Turn {
+        if (old self).could_take(member, gap, wanted) { wanted.wait_from(slot) >= wait }
+      }
+  }
+
   claim if fails { identical(self, old self) }
   claim if succeeds {
     @turns == (old @turns).with_item_at(member, @turn_of(member))
@@ -236,16 +252,22 @@ pub fn Cycle.change_gap(edit self, member: Int, gap: Int, slot: Int) fails Chang
 
   claim @base() == (old self).base()
   claim terminates
-  claim never panics
+  claim never panics except [sorted.SortedMap.count_one_more]
 
   turn = @turn_of(member) else fail :no_such_member
   if gap < 1 { fail :gap_below_one }
   changed = @pool.exchange(turn, gap, slot) else {
+    proof choices_are_offers(self, member, turn, gap)
+    proof spare_turn_gives_a_choice(self, member, gap)
     if @pool.can_deal(gap) { fail :not_yet(turn.wait_from(slot) + 1) }
     fail :no_room
   }
 
   if changed == turn { return }
+  prove changed.has(changed.offset) and @pool.copies_of(changed.offset) >= 0
+  prove turn.has(changed.offset) or not is_taken(@turns, changed.offset)
+  prove has_one_owner_at_most(@turns, changed.offset)
+  prove not @turns.has(changed)
   @turns[member] = changed
   @roster.remove(turn)
   @roster.add(changed, member)
@@ -270,8 +292,68 @@ pub spec fn Cycle.base(self) -> Int { @pool.base }
 // The weight of all the spare slots.
 pub spec fn Cycle.room(self) -> Int { @pool.room() }
 
+// Whether some spare run is frequent enough for a gap.
+pub spec fn Cycle.has_turn_within(self, gap: Int) -> Bool { @pool.has_turn_within(gap) }
+
 // Whether the spare slots are gathered up, as they always are until someone leaves or changes.
 pub spec fn Cycle.is_packed(self) -> Bool { @pool.is_packed() }
+
+// Whether a turn has the period for a gap, and its slots are all spare or the member's own.
+pub spec fn Cycle.could_take(self, member: Int, gap: Int, turn: Turn) -> Bool {
+  turn.period == rounded(@base(), gap) <= gap and every slot: Int {
+    if turn.has(slot) { @owner(slot) is none or @owner(slot) == member }
+  }
+}
+
+proof fn choices_are_offers(cycle: Cycle, member: Int, own: Turn, gap: Int) {
+  require 0 <= member < cycle.turns.size, cycle.turns[member] == own
+
+  claim every turn: Turn {
+    if cycle.could_take(member, gap, turn) {
+      is_in_series(cycle.base(), turn.period)
+        and turn.period <= gap
+        and cycle.pool.offers(own, turn)
+    }
+  }
+
+  series.rounds_into_series(cycle.base(), gap)
+}
+
+proof fn spare_turn_gives_a_choice(cycle: Cycle, member: Int, gap: Int) {
+  require gap <= Int.max_value()
+
+  claim every spare: Turn {
+    if cycle.pool.holds(spare) and spare.period <= gap {
+      any turn: Turn { cycle.could_take(member, gap, turn) }
+    }
+  } by {
+    series.rounds_into_series(cycle.base(), gap)
+    series.rounds_no_lower(cycle.base(), spare.period, gap)
+    part = Turn { offset: spare.offset, period: rounded(cycle.base(), gap) }
+    has_all_or_none(cycle.base(), spare, part)
+    pool.has_its_slots(cycle.pool, spare)
+    prove cycle.could_take(member, gap, part)
+  }
+}
+
+// Whoever has some of a spare turn's other half comes around no more often than it does.
+proof fn spare_turn_fits_length(cycle: Cycle, spare: Turn) {
+  require cycle.pool.holds(spare)
+
+  claim spare.period <= cycle.length
+
+  if spare.period > cycle.length {
+    pool.spare_half_is_alone(cycle.pool, spare)
+    pool.has_its_slots(cycle.pool, spare)
+    prove spare.has(spare.offset) and not is_taken(cycle.turns, spare.offset)
+    other = unsplit(spare).1
+    prove every held in cycle.turns {
+      every slot: Int { not (other.has(slot) and owns(held, slot)) }
+    } by {
+      if held is some(turn) { has_both_or_neither(cycle.base(), turn, spare) }
+    }
+  }
+}
 
 // Going through slots 0 to `length - 1` again and again gives the same owners as counting on.
 pub proof fn repeats(cycle: Cycle, slot: Int) {
@@ -296,7 +378,7 @@ pub proof fn turns_repeat(cycle: Cycle, slot: Int) {
 pub proof fn is_offered_or_taken(cycle: Cycle, turn: Turn) {
   require is_in_series(cycle.base(), turn.period)
 
-  claim cycle.spare().any(run => run.period <= turn.period)
+  claim cycle.has_turn_within(turn.period)
     or any slot in 0..=Int.max_value() { turn.has(slot) and cycle.owner(slot) is not none }
 
   if not cycle.pool.has_turn_within(turn.period) { pool.lacks_a_slot(cycle.pool, turn) }

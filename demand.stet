@@ -140,3 +140,16 @@ pub proof fn exceeds_in_any_order(gaps: [Int], reordered: [Int]) {
     spans_agree(gaps, common_span(gaps), common_span(reordered))
   }
 }
+
+pub proof fn fewer_need_no_more(gaps: [Int], count: Int) {
+  require are_valid(gaps), is_half_or_less(gaps), 0 <= count <= gaps.size
+
+  claim is_half_or_less(gaps[..count])
+
+  fewer = gaps[..count]
+  common_span_is_multiple(gaps)
+  common_span_is_multiple(fewer)
+  prove 2 * slots_needed(fewer, common_span(gaps)) <= common_span(gaps)
+  scaling_span(fewer, common_span(gaps), common_span(fewer))
+  scaling_span(fewer, common_span(fewer), common_span(gaps))
+}

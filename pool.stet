@@ -7,7 +7,10 @@
 
 import ./run { Run, are_most_frequent_first, have_rising_periods }
 import ./series { doublings, is_in_series, lane_weight, rounded, weight }
-import ./turn { Turn, are_halves, split_from, unsplit }
+import ./turn {
+  Turn, are_halves, has_all_or_none, has_both_or_neither, is_part_of, split_from, unsplit,
+  whole_comes_no_later,
+}
 import ./turn_set { TurnSet }
 
 pub type Pool { pub readonly base: Int, spare: TurnSet } where base >= 1
@@ -53,6 +56,7 @@ pub fn Pool.deal(edit self, gap: Int) -> Turn? {
     }
   }
 
+  proof packed_room_is_one_turn(self, gap)
   spare = try @spare.sparsest_within(gap)
   @spare.remove(spare)
   @narrow(spare, gap, 0)
@@ -68,6 +72,7 @@ pub fn Pool.release(edit self, turn: Turn) {
   }
 
   whole = @widen(turn, @base)
+  proof dealt_is_not_held(self, whole)
   if whole.period == @base { @spare.add_and_join(whole) } else { @spare.add(whole) }
 }
 
@@ -76,10 +81,36 @@ pub fn Pool.release(edit self, turn: Turn) {
 pub fn Pool.exchange(edit self, turn: Turn, gap: Int, slot: Int) -> Turn? {
   proved require @has_dealt(turn)
 
+  claim @base == old @base
+  claim if gap >= turn.period {
+    result is some(slower) and slower.wait_from(slot) == turn.wait_from(slot)
+  }
+
+  claim if turn.period <= gap < 2 * turn.period { result == turn }
+  claim if result is none or turn.period <= gap < 2 * turn.period { identical(self, old self) }
+  claim if result is some(changed) {
+    is_in_series(@base, changed.period)
+      and changed.period == rounded(@base, gap) <= gap
+      and changed.wait_from(slot) <= turn.wait_from(slot)
+      and is_swap(old self, turn, self, changed)
+  } else {
+    every wanted: Turn {
+      if is_in_series(@base, wanted.period) and wanted.period <= gap and @offers(turn, wanted) {
+        @has_turn_within(gap) and wanted.wait_from(slot) > turn.wait_from(slot)
+      }
+    }
+  }
+
   if gap >= turn.period { return @narrow(turn, gap, slot) }
   if gap < @base { return none }
-  if @can_widen(turn, gap) { return @widen(turn, gap) }
+  if @can_widen(turn, gap) {
+    whole = @widen(turn, gap)
+    proof series.rounds_to(@base, whole.period, gap)
+    proof whole_comes_no_later(@base, whole, turn, slot)
+    return whole
+  }
 
+  proof offers_come_from_spare_turns(self, turn, gap, slot)
   spare = try @sparsest_in_time(turn, gap, slot)
   @spare.remove(spare)
   moved = @narrow(spare, gap, slot)
@@ -91,13 +122,33 @@ pub fn Pool.exchange(edit self, turn: Turn, gap: Int, slot: Int) -> Turn? {
 fn Pool.narrow(edit self, turn: Turn, gap: Int, slot: Int) -> Turn {
   proved require @has_dealt(turn), gap >= turn.period
 
+  spec stays_packed = (old self).is_packed() and (old self).has_none_between(turn.period, gap)
+
+  claim @base == old @base and is_swap(old self, turn, self, result)
+  claim is_in_series(@base, result.period) and result.period == rounded(@base, gap) <= gap
+  claim result.wait_from(slot) == turn.wait_from(slot) and is_part_of(result, turn)
+  claim @room() + weight(@base, gap) == (old self).room() + weight(@base, turn.period)
+  claim if gap < 2 * turn.period { result == turn and identical(self, old self) }
+  claim if stays_packed { @is_packed() }
+
   var kept = turn
   while kept.period <= gap / 2 {
+    invariant @base <= kept.period <= gap and is_in_series(@base, kept.period)
+    invariant kept.wait_from(slot) == turn.wait_from(slot) and is_part_of(kept, turn)
+    invariant is_swap(old self, turn, self, kept)
+    invariant @room() + weight(@base, kept.period) == (old self).room() + weight(@base, turn.period)
+    invariant if gap < 2 * turn.period { kept == turn and identical(self, old self) }
+    invariant if stays_packed { @is_packed() and @has_none_between(kept.period, gap) }
+
+    proof series.doubling_halves_weight(@base, kept.period)
     (sooner, later) = split_from(kept, slot)
+    proof dealt_is_not_held(self, sooner)
+    proof dealt_is_not_held(self, later)
     @spare.add(later)
     kept = sooner
   }
 
+  proof series.rounds_to(@base, kept.period, gap)
   kept
 }
 
@@ -105,10 +156,26 @@ fn Pool.narrow(edit self, turn: Turn, gap: Int, slot: Int) -> Turn {
 fn Pool.widen(edit self, turn: Turn, gap: Int) -> Turn {
   proved require @has_dealt(turn), gap >= @base
 
+  claim @base == old @base and is_swap(old self, turn, self, result)
+  claim is_widening(@base, turn, result, gap)
+  claim if (old self).can_grow(turn, gap) { result.period <= gap }
+  claim result.period <= gap
+    or every other: Turn { not (are_halves(result, other) and @holds(other)) }
+
   var joined = turn
   while joined.period > gap {
+    invariant is_widening(@base, turn, joined, gap) and is_swap(old self, turn, self, joined)
+    invariant every other: Turn {
+      other.period > joined.period or @holds(other) == (old self).holds(other)
+    }
+
+    proof series.shorter_is_at_most_half(@base, @base, joined.period)
     (whole, other) = unsplit(joined)
-    if not @spare.has(other) { break }
+    if not @spare.has(other) {
+      proof cannot_grow_past(old self, turn, joined, gap)
+      break
+    }
+
     @spare.remove(other)
     joined = whole
   }
@@ -120,10 +187,20 @@ fn Pool.widen(edit self, turn: Turn, gap: Int) -> Turn {
 fn Pool.can_widen(self, turn: Turn, gap: Int) -> Bool {
   proved require @has_dealt(turn), gap >= @base
 
+  claim result == @can_grow(turn, gap)
+
   var joined = turn
   while joined.period > gap {
+    invariant is_widening(@base, turn, joined, gap) and @offers(turn, joined)
+
+    proof series.shorter_is_at_most_half(@base, @base, joined.period)
     (whole, other) = unsplit(joined)
-    if not @spare.has(other) { return false }
+    if not @spare.has(other) {
+      proof cannot_grow_past(self, turn, joined, gap)
+      return false
+    }
+
+    proof turn_set.has_its_slots(@spare, other)
     joined = whole
   }
 
@@ -132,9 +209,23 @@ fn Pool.can_widen(self, turn: Turn, gap: Int) -> Bool {
 
 // Returns the sparsest spare turn that suits the gap and comes no later than `turn` from `slot`.
 fn Pool.sparsest_in_time(self, turn: Turn, gap: Int, slot: Int) -> Turn? {
+  claim if result is some(spare) {
+    @holds(spare) and spare.period <= gap and spare.wait_from(slot) <= turn.wait_from(slot)
+  } else {
+    every spare: Turn {
+      if @holds(spare) and spare.period <= gap { spare.wait_from(slot) > turn.wait_from(slot) }
+    }
+  }
+
   wait = turn.wait_from(slot)
   var limit = gap
   while @spare.sparsest_within(limit) is some(sparsest) {
+    decreases max(limit, 0)
+    invariant limit <= gap
+    invariant every spare: Turn {
+      if @holds(spare) and limit < spare.period <= gap { spare.wait_from(slot) > wait }
+    }
+
     if @spare.soonest(sparsest.period, slot) is some(spare) and spare.wait_from(slot) <= wait {
       return spare
     }
@@ -162,6 +253,8 @@ pub fn Pool.runs(self) -> List<Run> {
   claim if @is_packed() { result.size <= 63 and have_rising_periods(result) }
   claim every run in result { is_in_series(@base, run.period) and @holds(run.first()) }
 
+  proof turn_set.lists_its_turns(@spare)
+  proof packed_runs_are_few(self)
   @spare.runs()
 }
 
@@ -181,14 +274,57 @@ pub spec fn Pool.has_turn_within(self, gap: Int) -> Bool {
   any turn: Turn { @spare.holds(turn) and turn.period <= gap }
 }
 
+// Whether a turn of the series is part of a single spare turn.
+pub spec fn Pool.covers(self, turn: Turn) -> Bool {
+  any spare: Turn {
+    @holds(spare) and spare.period <= turn.period and spare.has(turn.offset)
+  }
+}
+
 // The weight of all the spare slots.
 pub spec fn Pool.room(self) -> Int { @spare.total_weight(@base) }
 
 pub spec fn Pool.is_packed(self) -> Bool {
-  every a: Turn {
+  @spare.run_count(@base) <= 1 and every a: Turn {
     every b: Turn {
       if @spare.holds(a) and @spare.holds(b) and a.period == b.period > @base { a == b }
     }
+  }
+}
+
+spec fn Pool.has_none_between(self, period: Int, gap: Int) -> Bool {
+  every turn: Turn { not (@holds(turn) and period < turn.period <= gap) }
+}
+
+// Whether each slot of the wanted turn is either spare or one of its owner's.
+pub spec fn Pool.offers(self, own: Turn, wanted: Turn) -> Bool {
+  every slot: Int {
+    if wanted.has(slot) { own.has(slot) or @copies_of(slot) == 1 }
+  }
+}
+
+spec fn Pool.can_grow(self, own: Turn, gap: Int) -> Bool {
+  any whole: Turn {
+    is_in_series(@base, whole.period)
+      and whole.period <= gap
+      and whole.has(own.offset)
+      and @offers(own, whole)
+  }
+}
+
+// Whether a turn is part of a whole that has been joined up no further than the gap needs.
+spec fn is_widening(base: Int, turn: Turn, whole: Turn, gap: Int) -> Bool {
+  is_in_series(base, whole.period)
+    and whole.period <= turn.period
+    and is_part_of(turn, whole)
+    and whole.has(turn.offset)
+    and (whole == turn or gap < 2 * whole.period)
+}
+
+// Whether a pool took one turn's slots and gave another's, with none gained or lost.
+pub spec fn is_swap(before: Pool, taken: Turn, after: Pool, given: Turn) -> Bool {
+  every slot: Int {
+    after.copies_of(slot) + Int(given.has(slot)) == before.copies_of(slot) + Int(taken.has(slot))
   }
 }
 
@@ -225,9 +361,198 @@ proof fn halves_are_few(base: Int, halves: [Run], gap: Int) {
   }
 }
 
-// A pool that has nothing as frequent as a turn of the series doesn't have all of its slots.
+proof fn packed_runs_rise(pool: Pool) {
+  require pool.is_packed()
+
+  claim have_rising_periods(pool.spare.run_list())
+  claim every run in pool.spare.run_list() {
+    is_in_series(pool.base, run.period)
+      and (run.period == pool.base or (run.period > pool.base and run.count == 1))
+  } by {
+    prove pool.holds(run.first())
+    if run.count > 1 {
+      second = Turn { offset: run.offset + 1, period: run.period }
+      prove run.holds(second) and pool.holds(second)
+    }
+  }
+
+  turn_set.lists_its_turns(pool.spare)
+}
+
+proof fn packed_runs_are_few(pool: Pool) {
+  spec runs = pool.spare.run_list()
+
+  claim if pool.is_packed() { runs.size <= 63 and have_rising_periods(runs) }
+
+  if pool.is_packed() and runs.size > 0 {
+    packed_runs_rise(pool)
+    halves_are_few(pool.base, runs[1..], runs[0].period)
+  }
+}
+
+// If a packed pool has enough room for a gap in total, it has it in a single turn.
+proof fn packed_room_is_one_turn(pool: Pool, gap: Int) {
+  require gap <= Int.max_value()
+
+  claim if pool.is_packed() and gap >= pool.base and weight(pool.base, gap) <= pool.room() {
+    pool.has_turn_within(gap)
+  }
+
+  if pool.is_packed() and gap >= pool.base and not pool.has_turn_within(gap) {
+    packed_runs_rise(pool)
+    turn_set.lists_its_turns(pool.spare)
+    halves_fall_short(pool.base, pool.spare.run_list(), gap)
+  }
+}
+
+proof fn dealt_is_not_held(pool: Pool, turn: Turn) {
+  require pool.has_dealt(turn)
+
+  claim not pool.holds(turn)
+
+  prove turn.has(turn.offset) and pool.copies_of(turn.offset) == 0
+
+  turn_set.has_its_slots(pool.spare, turn)
+}
+
+pub proof fn has_its_slots(pool: Pool, turn: Turn) {
+  require pool.holds(turn)
+
+  claim every slot: Int {
+    if turn.has(slot) { pool.copies_of(slot) == 1 }
+  }
+
+  turn_set.has_its_slots(pool.spare, turn)
+}
+
+// A turn of the series that's wholly spare is part of a single spare turn. If it isn't, then the
+// pool lacks at least one of its halves, and one of that one's halves, and so on down to one slot.
 pub proof fn lacks_a_slot(pool: Pool, turn: Turn) {
-  require is_in_series(pool.base, turn.period), not pool.has_turn_within(turn.period)
+  require is_in_series(pool.base, turn.period), not pool.covers(turn)
+  decreases Int.max_value() - turn.period
 
   claim any slot in 0..=Int.max_value() { turn.has(slot) and pool.copies_of(slot) == 0 }
+
+  if turn.period <= Int.max_value() / 2 {
+    series.doubling_halves_weight(pool.base, turn.period)
+    (first, second) = split_from(turn, 0)
+    half = if pool.holds(first) { second } else { first }
+    prove not pool.holds(half) and half.has(half.offset) and is_part_of(half, turn)
+    prove every spare: Turn {
+      if pool.holds(spare) and spare.period < half.period { not spare.has(half.offset) }
+    } by {
+      series.shorter_is_at_most_half(pool.base, spare.period, half.period)
+      has_all_or_none(pool.base, spare, turn)
+    }
+
+    lacks_a_slot(pool, half)
+  } else {
+    prove every spare: Turn {
+      if pool.holds(spare) { spare.period <= turn.period }
+    } by {
+      if spare.period > turn.period {
+        series.shorter_is_at_most_half(pool.base, turn.period, spare.period)
+      }
+    }
+
+    turn_set.has_no_other_slots(pool.spare, turn.offset)
+    prove turn.has(turn.offset) and pool.copies_of(turn.offset) == 0
+  }
+}
+
+// If nothing more frequent has one half, then the other is either in the pool or partly dealt.
+proof fn other_half_lacks_a_slot(pool: Pool, half: Turn, slot: Int) {
+  require is_in_series(pool.base, half.period),
+    half.period % 2 == 0,
+    not pool.holds(unsplit(half).1)
+  require 0 <= slot <= Int.max_value(), half.has(slot)
+  require every spare: Turn {
+    not (pool.holds(spare) and spare.period < half.period and spare.has(slot))
+  }
+
+  claim any missed in 0..=Int.max_value() {
+    unsplit(half).1.has(missed) and pool.copies_of(missed) == 0
+  }
+
+  other = unsplit(half).1
+  prove other.has(other.offset)
+  prove every spare: Turn {
+    if pool.holds(spare) and spare.period < half.period { not spare.has(other.offset) }
+  } by {
+    has_both_or_neither(pool.base, spare, half)
+  }
+
+  lacks_a_slot(pool, other)
+}
+
+// A spare half would have been joined up, unless some of its other half had been dealt.
+pub proof fn spare_half_is_alone(pool: Pool, half: Turn) {
+  require pool.holds(half), half.period > pool.base
+
+  claim half.period % 2 == 0
+  claim any missed in 0..=Int.max_value() {
+    unsplit(half).1.has(missed) and pool.copies_of(missed) == 0
+  }
+
+  series.shorter_is_at_most_half(pool.base, pool.base, half.period)
+  prove every spare: Turn {
+    if pool.holds(spare) and spare.period < half.period { not spare.has(half.offset) }
+  } by {
+    turn_set.counts_both(pool.spare, spare, half, half.offset)
+  }
+
+  other_half_lacks_a_slot(pool, half, half.offset)
+}
+
+proof fn cannot_grow_past(pool: Pool, own: Turn, half: Turn, gap: Int) {
+  require pool.has_dealt(own), is_widening(pool.base, own, half, gap), gap < half.period
+  require half.period % 2 == 0, not pool.holds(unsplit(half).1)
+
+  claim not pool.can_grow(own, gap)
+
+  prove own.has(own.offset) and pool.copies_of(own.offset) == 0
+  prove every spare: Turn {
+    if pool.holds(spare) { not spare.has(own.offset) }
+  } by {
+    has_its_slots(pool, spare)
+  }
+
+  other_half_lacks_a_slot(pool, half, own.offset)
+  prove every whole: Turn {
+    if is_in_series(pool.base, whole.period) and whole.period <= gap and whole.has(own.offset) {
+      not pool.offers(own, whole)
+    }
+  } by {
+    has_both_or_neither(pool.base, whole, half)
+  }
+}
+
+// A more frequent turn that doesn't include its owner's is wholly spare, so it's part of a spare
+// one.
+proof fn offers_come_from_spare_turns(pool: Pool, own: Turn, gap: Int, slot: Int) {
+  require pool.has_dealt(own), gap < own.period, not pool.can_grow(own, gap)
+  require Int.min_value() <= slot <= Int.max_value()
+
+  claim every wanted: Turn {
+    if is_in_series(pool.base, wanted.period)
+        and wanted.period <= gap
+        and pool.offers(own, wanted) {
+      any spare: Turn {
+        pool.holds(spare)
+          and spare.period <= gap
+          and spare.wait_from(slot) <= wanted.wait_from(slot)
+      }
+    }
+  } by {
+    has_all_or_none(pool.base, wanted, own)
+    if not pool.covers(wanted) { lacks_a_slot(pool, wanted) }
+    prove pool.covers(wanted)
+    prove every spare: Turn {
+      if pool.holds(spare) and spare.period <= wanted.period and spare.has(wanted.offset) {
+        spare.wait_from(slot) <= wanted.wait_from(slot)
+      }
+    } by {
+      whole_comes_no_later(pool.base, spare, wanted, slot)
+    }
+  }
 }

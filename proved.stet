@@ -5,7 +5,8 @@ import ./bases
 import ./cycle as cycles
 import ./demand
 import ./series { is_in_series }
-import ./turns { Cycle, Turn, plan }
+import ./turn as turn_rules
+import ./turns { Cycle, Turn, plan, plan_ready_for }
 
 // Write a planned cycle out as a table, and go round it from any slot. Every member comes up within
 // its gap, even if that means running past the end.
@@ -42,6 +43,115 @@ pub fn refusing_wastes_no_turn(edit cycle: Cycle, gap: Int, turn: Turn) -> Size 
 
   proof cycles.is_offered_or_taken(cycle, turn)
   cycle.admit(gap)
+}
+
+// A newcomer only gets in on a turn of the series whose slots were all spare.
+pub fn admitting_takes_a_spare_turn(edit cycle: Cycle, gap: Int) -> Size {
+  claim if succeeds {
+    cycle.turn_of(result) is some(turn) and (old cycle).could_take(result, gap, turn)
+  }
+
+  cycle.admit(gap)
+}
+
+// Plan for some gaps, and admit newcomers one by one. If all their shares total a half or less,
+// then nobody is turned away unless its gap is below the series' start, and so below the named gap.
+pub fn half_load_admits_everyone(gaps: [Int], founders: Size, ready_gap: Int) -> Int? {
+  proved require founders <= gaps.size, ready_gap >= 1
+  proved require demand.are_valid(gaps), demand.is_half_or_less(gaps)
+
+  claim if succeeds and result is some(refused_gap) { refused_gap < ready_gap }
+
+  var cycle = plan_ready_for(gaps[..founders], ready_gap)
+  spec base = cycle.base()
+  for member in founders..gaps.size {
+    invariant cycle.base() == base and cycle.is_packed()
+    invariant cycle.room() == base * series.lane_weight - bases.load(base, gaps[..member])
+    invariant every gap in gaps[..member] { gap >= base }
+
+    proof demand.fewer_need_no_more(gaps, member + 1)
+    prove if gaps[member] >= base { bases.fits(base, gaps[..member + 1]) } by {
+      bases.half_fits(base, gaps[..member + 1])
+    }
+
+    _ = cycle.admit(gaps[member]) catch _ { return gaps[member] }
+  }
+
+  none
+}
+
+// A leaver's slots are spare at once, and every other slot stays as it was.
+pub fn leaving_harms_nobody(edit cycle: Cycle, member: Int, slot: Int) {
+  claim if (old cycle).owner(slot) == member {
+    succeeds and cycle.owner(slot) is none
+  } else {
+    cycle.owner(slot) == (old cycle).owner(slot)
+  }
+
+  cycle.leave(member)
+}
+
+// After a change, the member comes within its new gap, and everyone else has just the slots they
+// had.
+pub fn changing_harms_nobody(edit cycle: Cycle, member: Int, gap: Int, now: Int, slot: Int) {
+  claim if succeeds { comes_within(cycle, member, slot, gap) }
+  claim every other: Size {
+    other == member or (cycle.owner(slot) == other) == ((old cycle).owner(slot) == other)
+  }
+
+  cycle.change_gap(member, gap, now)
+  proof comes_within_period(cycle, member, slot, gap)
+}
+
+pub type Event = serve | admit(Int) | leave(Int) | change((Int, Int))
+
+// Runs a cycle from slot `start`, and returns the slot it reaches without serving the member. If
+// the member was due at some slot, it's never passed over, whoever joins, leaves or changes
+// meanwhile.
+pub fn no_changes_delay_a_turn(
+  edit cycle: Cycle,
+  events: [Event],
+  member: Size,
+  start: Int,
+  due: Int,
+) -> Int {
+  proved require start <= due, cycle.owner(due) == member
+
+  claim result <= due
+
+  var now = start
+  proof is_due_by_owned_slot(cycle, member, start, due)
+  for event in events {
+    invariant is_due_by(cycle, member, now, due)
+
+    match event {
+      :serve => {
+        if cycle.owner(now) == member { break }
+        proof is_still_due_by(cycle, member, now, due)
+        now += 1
+      }
+      :admit(gap) => _ = cycle.admit(gap) catch _ { continue }
+      :leave(leaver) => if leaver != member {
+        cycle.leave(leaver) catch _ { continue }
+      }
+      :change((changer, gap)) => cycle.change_gap(changer, gap, now) catch _ { continue }
+    }
+  }
+
+  now
+}
+
+// A member that's told "not yet" gets its change if it asks again after the wait. A slot a whole
+// number of cycles away will do as well, since the sum may not fit in an Int.
+pub fn waiting_is_enough(edit cycle: Cycle, member: Int, gap: Int, slot: Int, later: Int) {
+  claim succeeds
+
+  cycle.change_gap(member, gap, slot) catch e {
+    if e is :not_yet(wait) and (i128(slot) + wait - later) % cycle.length == 0 {
+      proof wait_is_longest_after_turn(cycle, member, slot, later)
+      cycle.change_gap(member, gap, later)
+    }
+  }
 }
 
 // Another order of the gaps gets the same kind of answer. If that's a cycle, it has the same
@@ -85,4 +195,38 @@ proof fn comes_within_period(cycle: Cycle, member: Int, start: Int, gap: Int) {
   ahead = (turn.offset - start).floor_mod(turn.period)
   prove (start + ahead).floor_mod(turn.period) == turn.offset
   cycles.turns_repeat(cycle, start + ahead)
+}
+
+spec fn is_due_by(cycle: Cycle, member: Size, now: Int, due: Int) -> Bool {
+  Int.min_value() <= now <= Int.max_value()
+    and cycle.turn_of(member) is some(turn)
+    and now + turn.wait_from(now) <= due
+}
+
+proof fn is_due_by_owned_slot(cycle: Cycle, member: Size, now: Int, due: Int) {
+  require Int.min_value() <= now <= due <= Int.max_value(), cycle.owner(due) == member
+
+  claim is_due_by(cycle, member, now, due)
+
+  if cycle.turn_of(member) is some(turn) { turn_rules.wait_is_least(turn, now, due - now) }
+}
+
+proof fn is_still_due_by(cycle: Cycle, member: Size, now: Int, due: Int) {
+  require due <= Int.max_value(), is_due_by(cycle, member, now, due), cycle.owner(now) != member
+
+  claim is_due_by(cycle, member, now + 1, due)
+}
+
+proof fn wait_is_longest_after_turn(cycle: Cycle, member: Int, slot: Int, later: Int) {
+  require Int.min_value() <= slot <= Int.max_value(), Int.min_value() <= later <= Int.max_value()
+  require 0 <= member < cycle.turns.size
+
+  claim if cycle.turns[member] is some(turn)
+      and (slot + turn.wait_from(slot) + 1 - later) % cycle.length == 0 {
+    turn.wait_from(later) == turn.period - 1
+  }
+
+  if cycle.turns[member] is some(turn) {
+    series.shorter_divides_longer(cycle.base(), turn.period, cycle.length)
+  }
 }

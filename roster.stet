@@ -8,6 +8,8 @@ pub type Roster { member_by_turn: Map<Turn, Size>, headcount_by_period: Map<Int,
       == @member_by_turn.keys().count(turn => turn.period == period)
   }
 
+  claim every turn, _ in @member_by_turn { @headcount_by_period.has(turn.period) }
+
   // A period is listed once, and only while somebody has it, which keeps `owner` fast.
   claim every period, headcount in @headcount_by_period { period >= 1 and headcount >= 1 }
 

@@ -15,6 +15,17 @@ pub spec fn Run.holds(self, turn: Turn) -> Bool {
   turn.period == @period and @offset <= turn.offset < @offset + @count
 }
 
+pub spec fn are_apart(a: Run, b: Run) -> Bool {
+  a.period != b.period or a.offset + a.count <= b.offset or b.offset + b.count <= a.offset
+}
+
+pub proof fn are_apart_or_share_a_turn(a: Run, b: Run) {
+  claim are_apart(a, b) or any turn: Turn { a.holds(turn) and b.holds(turn) }
+
+  later = if a.offset < b.offset { b.first() } else { a.first() }
+  prove are_apart(a, b) or (a.holds(later) and b.holds(later))
+}
+
 pub spec fn are_most_frequent_first(runs: [Run]) -> Bool {
   every i in 0..runs.size {
     every j in 0..i { runs[j].period <= runs[i].period }

@@ -115,6 +115,30 @@ pub proof fn too_long_weighs_half(base: Int, gap: Int, period: Int) {
   if base <= gap / 2 { too_long_weighs_half(base, gap / 2, period / 2) }
 }
 
+pub proof fn shorter_is_at_most_half(base: Int, shorter: Int, longer: Int) {
+  require 1 <= base, shorter < longer, is_in_series(base, shorter), is_in_series(base, longer)
+
+  claim longer % 2 == 0 and is_in_series(base, longer / 2) and base <= shorter <= longer / 2
+
+  if shorter > longer / 2 { rounds_to(base, shorter, longer) }
+}
+
+pub proof fn rounds_into_series(base: Int, gap: Int) {
+  require base >= 1
+
+  claim is_in_series(base, rounded(base, gap))
+
+  if base <= gap / 2 { rounds_into_series(base, gap / 2) }
+}
+
+pub proof fn rounds_no_lower(base: Int, period: Int, gap: Int) {
+  require base >= 1, period <= gap, is_in_series(base, period)
+
+  claim base <= period <= rounded(base, gap)
+
+  if base < period { rounds_no_lower(base, period / 2, gap / 2) }
+}
+
 pub proof fn shorter_divides_longer(base: Int, shorter: Int, longer: Int) {
   require 1 <= base, shorter <= longer, is_in_series(base, shorter), is_in_series(base, longer)
 

@@ -2,7 +2,7 @@
 // it can hold all the lanes of any base. Every call but `runs` takes a few lookups in a sorted map.
 
 import sorted { SortedMap }
-import ./run { Run }
+import ./run { Run, are_apart, are_apart_or_share_a_turn }
 import ./series { weight }
 import ./turn { Turn }
 
@@ -38,6 +38,9 @@ pub fn TurnSet.add(edit self, turn: Turn) {
   proved require not @holds(turn)
 
   claim has_one_more(self, old self, turn)
+  claim every period: Int {
+    period == turn.period or @run_count(period) == (old self).run_count(period)
+  }
 
   @put(Run { offset: turn.offset, count: 1, period: turn.period })
 }
@@ -58,6 +61,9 @@ pub fn TurnSet.remove(edit self, turn: Turn) {
   proved require @holds(turn)
 
   claim has_one_more(old self, self, turn)
+  claim if (old self).starts_a_run(turn) {
+    every period: Int { @run_count(period) <= (old self).run_count(period) }
+  }
 
   run = @take_run_with(turn.period, turn.offset) else never
   before = turn.offset - run.offset
@@ -68,7 +74,10 @@ pub fn TurnSet.remove(edit self, turn: Turn) {
 
 // Returns a turn with the longest period that's at most the gap.
 pub fn TurnSet.sparsest_within(self, gap: Int) -> Turn? {
-  claim if result is some(found) { @holds(found) and found.period <= gap }
+  claim if result is some(found) {
+    @holds(found) and @starts_a_run(found) and found.period <= gap
+  }
+
   claim every turn: Turn {
     if @holds(turn) and turn.period <= gap { result is some(found) and turn.period <= found.period }
   }
@@ -101,16 +110,61 @@ pub fn TurnSet.runs(self) -> List<Run> {
   @by_start.values()
 }
 
-fn TurnSet.put(edit self, run: Run) { _ = @by_start.put((run.period, run.offset), run) }
+fn TurnSet.put(edit self, run: Run) {
+  proved require every turn: Turn { not (run.holds(turn) and @holds(turn)) }
+
+  claim has_one_more_run(self, old self, run)
+
+  prove every entry in @by_start.entries() { are_apart(run, entry.value) } by {
+    are_apart_or_share_a_turn(run, entry.value)
+  }
+
+  _ = @by_start.put((run.period, run.offset), run)
+}
 
 fn TurnSet.take_run_with(edit self, period: Int, offset: Int) -> Run? {
+  claim if result is some(run) {
+    run.period == period
+      and run.offset <= offset < run.offset + run.count
+      and has_one_more_run(old self, self, run)
+  } else {
+    are_same(self, old self) and every turn: Turn {
+      not (turn.period == period and turn.offset == offset and @holds(turn))
+    }
+  }
+
+  claim every entry in (old @by_start).entries() {
+    entry.key != (period, offset) or result == entry.value
+  }
+
   // Dealing always takes a run's first turn, which only needs this one lookup.
-  if @by_start.remove((period, offset)) is some(run) { return run }
+  if @take_run_at(period, offset) is some(run) { return run }
   run = try @run_with(period, offset)
-  @by_start.remove((period, run.offset))
+  @take_run_at(period, run.offset)
+}
+
+fn TurnSet.take_run_at(edit self, period: Int, offset: Int) -> Run? {
+  claim if result is some(run) {
+    run.period == period and run.offset == offset and has_one_more_run(old self, self, run)
+  } else {
+    are_same(self, old self)
+      and every entry in @by_start.entries() { entry.key != (period, offset) }
+  }
+
+  @by_start.remove((period, offset))
 }
 
 fn TurnSet.run_with(self, period: Int, offset: Int) -> Run? {
+  claim if result is some(run) {
+    run.period == period
+      and run.offset <= offset < run.offset + run.count
+      and any entry in @by_start.entries() { entry.value == run }
+  } else {
+    every turn: Turn {
+      not (turn.period == period and turn.offset == offset and @holds(turn))
+    }
+  }
+
   run = try @last_up_to(period, offset)
   if run.period == period and offset < run.offset + run.count { run } else { none }
 }
@@ -131,6 +185,14 @@ pub spec fn TurnSet.holds(self, turn: Turn) -> Bool {
   any entry in @by_start.entries() { entry.value.holds(turn) }
 }
 
+pub spec fn TurnSet.starts_a_run(self, turn: Turn) -> Bool {
+  any entry in @by_start.entries() { entry.key == (turn.period, turn.offset) }
+}
+
+pub spec fn TurnSet.run_count(self, period: Int) -> Int {
+  @by_start.entries().count(entry => entry.value.period == period)
+}
+
 // How many of the turns have this slot.
 pub spec fn TurnSet.copies_of(self, slot: Int) -> Int {
   @by_start.entries().count(entry => entry.value.has(slot))
@@ -149,4 +211,64 @@ pub spec fn has_one_more(more: TurnSet, fewer: TurnSet, turn: Turn) -> Bool {
     and every base: Int {
       more.total_weight(base) == fewer.total_weight(base) + weight(base, turn.period)
     }
+}
+
+spec fn has_one_more_run(more: TurnSet, fewer: TurnSet, run: Run) -> Bool {
+  (every turn: Turn {
+    Int(more.holds(turn)) == Int(fewer.holds(turn)) + Int(run.holds(turn))
+  })
+    and (every slot: Int {
+      more.copies_of(slot) == fewer.copies_of(slot) + Int(run.has(slot))
+    })
+    and (every period: Int {
+      more.run_count(period) == fewer.run_count(period) + Int(period == run.period)
+    })
+    and every base: Int {
+      more.total_weight(base) == fewer.total_weight(base) + run.count * weight(base, run.period)
+    }
+}
+
+spec fn are_same(a: TurnSet, b: TurnSet) -> Bool { a.by_start.entries() == b.by_start.entries() }
+
+pub proof fn lists_its_turns(set: TurnSet) {
+  spec runs = set.run_list()
+
+  claim every turn: Turn {
+    set.holds(turn) == any run in runs { run.holds(turn) }
+  }
+
+  claim every run in runs { set.holds(run.first()) }
+  claim every slot: Int { set.copies_of(slot) == runs.count(run => run.has(slot)) }
+  claim every base: Int {
+    set.total_weight(base) == runs.sum(run => run.count * weight(base, run.period))
+  }
+
+  claim every i in 0..runs.size {
+    every j in 0..i {
+      (runs[j].period, runs[j].offset) < (runs[i].period, runs[i].offset)
+    }
+  }
+
+  set.by_start.is_ascending_when_valid()
+}
+
+pub proof fn has_its_slots(set: TurnSet, turn: Turn) {
+  claim every slot: Int {
+    if set.holds(turn) and turn.has(slot) { set.copies_of(slot) >= 1 }
+  }
+}
+
+pub proof fn has_no_other_slots(set: TurnSet, slot: Int) {
+  claim set.copies_of(slot) == 0 or any turn: Turn { set.holds(turn) and turn.has(slot) }
+
+  if set.by_start.entries().first_where(entry => entry.value.has(slot)) is some(entry) {
+    turn = Turn { offset: slot.floor_mod(entry.value.period), period: entry.value.period }
+    prove set.holds(turn) and turn.has(slot)
+  }
+}
+
+pub proof fn counts_both(set: TurnSet, a: Turn, b: Turn, slot: Int) {
+  require set.holds(a), set.holds(b), a.period != b.period
+
+  claim if a.has(slot) and b.has(slot) { set.copies_of(slot) >= 2 }
 }

@@ -9,11 +9,12 @@ pub module
 
 must only panic explicitly
 
+import sorted
 import ./bases
 import ./cycle as cycles
 import ./demand
 import ./run
-import ./series { rounded, start_of }
+import ./series { lane_weight, rounded, start_of }
 import ./turn as turn_rules
 
 pub type Cycle = cycles.Cycle
@@ -77,7 +78,7 @@ pub fn plan(gaps: [Int]) -> Cycle fails PlanError uses nothing {
   }
 
   claim terminates
-  claim never panics except ["deep recursion"]
+  claim never panics except ["deep recursion", sorted.SortedMap.count_one_more]
 
   plan_ready_for(gaps, Int.max_value()) catch ReadyError(_) { never }
 }
@@ -102,6 +103,10 @@ pub fn plan_ready_for(gaps: [Int], ready_gap: Int) -> Cycle fails PlanError | Re
   }
 
   claim if succeeds { bases.is_chosen(result.base(), gaps, ready_gap) }
+  claim if succeeds {
+    result.room() == result.base() * lane_weight - bases.load(result.base(), gaps)
+  }
+
   claim if succeeds { result.turns.size == gaps.size and result.is_packed() }
   claim if succeeds {
     every member, gap in gaps {
@@ -114,7 +119,7 @@ pub fn plan_ready_for(gaps: [Int], ready_gap: Int) -> Cycle fails PlanError | Re
   }
 
   claim terminates
-  claim never panics except ["deep recursion"]
+  claim never panics except ["deep recursion", sorted.SortedMap.count_one_more]
 
   if ready_gap < 1 { fail :ready_gap_below_one }
   if gaps.find_where(gap => gap < 1) is some(member) { fail :gap_below_one(member) }
@@ -124,6 +129,7 @@ pub fn plan_ready_for(gaps: [Int], ready_gap: Int) -> Cycle fails PlanError | Re
   var cycle = cycles.empty(base, gaps.size)
   for member, gap in gaps {
     invariant cycle.base() == base and cycle.room() >= bases.load(base, gaps[member..])
+    invariant cycle.room() == base * lane_weight - bases.load(base, gaps[..member])
     invariant cycle.turns.size == member and cycle.is_packed()
 
     _ = cycle.admit(gap) catch _ { never }
