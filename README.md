@@ -22,7 +22,9 @@ fn main() {
   }
 
   newcomer = cycle.admit(30)
-  Console.print("member {newcomer} comes every {cycle.turns[newcomer].period} slots")
+  if cycle.turn_of(newcomer) is some(turn) {
+    Console.print("member {newcomer} comes every {turn.period} slots")
+  }
 }
 ```
 
@@ -31,12 +33,16 @@ demo/main.stet draws that cycle. Build and run it with `stet build demo/main.ste
 | Call | What it gives |
 |-|-|
 | `plan(gaps)` | A `Cycle`, whose members are numbered by their positions in `gaps`. |
+| `plan_ready_for(gaps, ready_gap)` | The same, on a series that starts at or below `ready_gap`, the shortest gap that you expect a newcomer to have. |
 | `cycle.owner(slot)` | The member that owns a slot, or none if it's spare. Any Int is a slot. |
-| `cycle.length` | The number of slots after which it repeats. |
-| `cycle.turns[member]` | That member's `offset` and `period`. Its `wait_from(slot)` counts the slots until it's next. |
-| `cycle.spare()` | The spare slots, as at most 63 runs, the most frequent first. Each is `count` slots from `offset`, again every `period`. |
+| `cycle.length` | The number of slots after which it repeats. That's the longest period of a present member, or the series' start if there is none. |
+| `cycle.turn_of(member)` | That member's `offset` and `period`, or none if the number has left or was never given. A turn's `wait_from(slot)` counts the slots until it's next. |
+| `cycle.turns` | The same, as a list with an item for each number given so far. |
+| `cycle.spare()` | The spare slots, as runs, the most frequent first. Each is `count` slots from `offset`, again every `period`. There are at most 63 until someone leaves or changes, and then there may be many with one period. |
 | `cycle.spare_count()` | How many of the `length` slots are spare. |
 | `cycle.admit(gap)` | A newcomer's number. It fails with `:no_room` or `:gap_below_one`. The cycle may get longer. |
+| `cycle.leave(member)` | Makes its slots spare at once. Its number is never given again. It fails with `:no_such_member`. |
+| `cycle.change_gap(member, gap, slot)` | Rounds the new gap down to the series, and gives the member that period. `slot` is the first that hasn't been served yet. |
 
 | `plan` fails with | When |
 |-|-|
@@ -44,28 +50,88 @@ demo/main.stet draws that cycle. Build and run it with `stet build demo/main.ste
 | `:overloaded` | The shares total more than 1, so no schedule exists. |
 | `:not_found` | The shares total more than a half and at most 1, and no doubling series fits. Some other kind of schedule may exist. |
 
-`admit` never moves anyone and keeps to the cycle's series, so it needs a spare run whose period is at most the newcomer's gap. Even a nearly empty cycle may have none: `plan([1000])` uses the series 125, 250, 500, 1000, and admits no gap below 125. If `admit` finds no room, a new `plan` for everyone may. The gaps are kept within one cycle, and not across a switch to a new plan.
+`plan_ready_for` fails in the same ways, but only tries the series that start low enough. Before any of those, it fails with `:ready_gap_below_one` if the named gap is 0 or negative.
 
-A cycle stores one turn for each member, and never lists its slots, so gaps can be as long as an Int allows. Planning for a million members took about 0.15 s, and finding an owner 25 to 650 ns. The slow case is many different shares that total 1, or within a hair of it, and its time grows faster than their number: a million have taken 1.3 to 3.2 s, and four million 18 to 25 s.
+## Changing a running cycle
+Members can join, leave and change their gaps between any two slots, and nobody else's turn moves. That isn't so of a switch to a new plan, which can miss anyone's deadline.
+
+```stet
+import local/turns
+
+// Serves some slots, and returns the first that hasn't been served.
+fn serve(cycle: turns.Cycle, from: Int, count: Int) -> Int {
+  for slot in from..from + count {
+    if cycle.owner(slot) is some(member) { Console.print("slot {slot}: sensor {member}") }
+  }
+
+  from + count
+}
+
+fn main() {
+  var cycle = turns.plan_ready_for(List.filled(8, 8), 4)
+  var now = serve(cycle, 0, 8)
+
+  // Two sensors are unplugged, and sensor 4 speeds up.
+  cycle.leave(2)
+  cycle.leave(3)
+  cycle.change_gap(4, 4, now) catch :not_yet(wait) {
+    // It's due in slot 9, and the spare turn doesn't come until slot 10.
+    now = serve(cycle, now, wait)
+    cycle.change_gap(4, 4, now)
+  }
+
+  // Sensor 0 slows down, but keeps its next turn, in slot 16. Then sensor 8 is added.
+  cycle.change_gap(0, 20, now)
+  Console.print("sensor {cycle.admit(8)} joins")
+  _ = serve(cycle, now, 16)
+}
+```
+
+A member's *next turn* is its first at or after the slot that you give, and a change never makes it later. The same period changes nothing. A longer one always succeeds, and the next turn stays where it was. A shorter one needs a turn whose slots are all spare or the member's own, and which comes no later.
+
+| `change_gap` fails with | When |
+|-|-|
+| `:no_such_member` | The number has left, or was never given. This is reported first. |
+| `:gap_below_one` | The gap is 0 or negative. |
+| `:no_room` | There's no such turn, or the gap is below the series' start. |
+| `:not_yet(wait)` | There are such turns, but they all come too late. Serve `wait` more slots, which goes just past the member's next turn. Asking again then succeeds, if nothing else has changed. |
+
+No refusal changes anything. Keep counting slots as you were across a change, even if the length changes.
+
+### Room for newcomers
+A cycle's series never changes. A newcomer gets in exactly when some turn of that series, with a period at most its gap, is wholly spare. So there are two ways to have plenty spare and no room:
+- **The series starts too high.** `plan([1000])` uses 125, 250, 500, 1000, and admits no gap below 125. To avoid that, name the gap with `plan_ready_for`. Then, until someone leaves or changes, a newcomer with at least that gap always gets in if all the shares, with its own, total a half or less.
+- **Scattered leavers may free no frequent turn.** Freed slots join up where they can, but nobody is moved to bring them together. If members 1 and 2 leave `plan([4, 4, 4, 4])`, slots 1 and 2 of every 4 are spare, and a gap of 2 finds no room.
+
+## Size and speed
+A cycle never lists its slots, so gaps can be as long as an Int allows. It stores its members' turns and its spare runs, and keeps an empty item in `turns` for each member that has left.
+
+Planning for a million members took about 0.1 s, and finding an owner 25 to 650 ns. In a cycle of that size, joining, leaving or changing took about 1 microsecond. `spare` and `spare_count` go through all the spare runs. The slow case is planning many different shares that total 1, or within a hair of it, and its time grows faster than their number: a million have taken 1.2 to 3.2 s, and four million 18 to 25 s.
 
 ## What's proved
-- No member waits longer than its gap, from any slot, including across the end of the cycle. The same holds for an admitted newcomer.
+- No member waits longer than its gap, from any slot, including across the end of the cycle. The same holds for an admitted newcomer, and for a new gap from the slot of the change.
 - No slot is promised to two members, and `owner` agrees with `turns` and repeats every `length` slots.
-- `spare` lists each slot that nobody owns once, and no others. It gives at most 63 runs, each with a longer period than the one before.
+- `spare` lists each slot that nobody owns once, and no others. The most frequent runs come first. Until someone leaves or changes, there are at most 63, each with a longer period than the one before.
 - `spare_count` is the number of slots from 0 to `length - 1` for which `owner` gives none.
+- `length` is the longest period of a present member, or the series' start if there is none. No call changes the series.
 - `plan` finds a schedule whenever the shares total a half or less.
 - It reports `:gap_below_one` exactly when a gap is below 1, and names the first such member.
 - It reports `:overloaded` exactly when the gaps are valid and their shares total more than 1, with no rounding error. It reports `:not_found` only if the rounded shares total more than 1 on every doubling series.
 - No other doubling series would leave a larger share spare, and a planned cycle is no longer than the longest gap.
 - Of the series that leave as much spare, the one with the longest shortest period is used. It starts at an odd number, and each member's or newcomer's period is its gap rounded down to that series.
-- The same gaps in another order get the same series and the same periods, or the same kind of refusal.
+- `plan` gives the same gaps in another order the same series and the same periods, or the same kind of refusal.
+- `plan_ready_for` refuses the named gap exactly when it's below 1. Otherwise it keeps `plan`'s promises, among the series that start at or below that gap, though the one about order is only tested. It also keeps the promise to newcomers above.
 - `admit` succeeds exactly when a spare run is frequent enough. It takes no slot from anyone, and changes nothing when it fails.
 - When `admit` finds no room, every turn in the cycle's series that's frequent enough has a slot that somebody owns. A turn outside the series may still be spare.
-- `plan` always ends, and doesn't panic unless memory or the stack runs out. `owner`, `spare`, `spare_count`, `admit` and `wait_from` always end too, and don't panic unless memory runs out.
+- `leave` succeeds exactly when the member is present. Its slots become spare, and no other slot changes. A newcomer's number is one that has never been given.
+- `change_gap` gives the member its new gap rounded down to the series, and leaves everyone else just the slots that they had. The same period changes nothing, and a longer one keeps the next turn.
+- A member's next turn never gets later, through any run of served slots, changes, newcomers and other members leaving.
+- `change_gap` is refused exactly as its table says, and asking again after the wait succeeds. A refused `leave` or `change_gap` changes nothing.
+- `plan` and `plan_ready_for` always end, and don't panic unless memory or the stack runs out. `owner`, `spare`, `spare_count`, `admit`, `leave`, `change_gap` and `wait_from` always end too, and don't panic unless memory runs out.
 
-The proofs assume the claims of Stet's own libraries, such as its sort and its big integers. They take `Turn.has` and `Run.has`, one line each, as the meaning of a turn and a run. They don't say which offset a member gets, or how much time or memory a call takes, except that the slow way of adding up shares is only used when their total is very close to 1. No promise rests on a check at run time, but a `Turn` or a `Run` that you build yourself is checked to be in range.
+The proofs assume the claims of Stet's own libraries, such as its sort, its sorted map and its big integers. Filling that map, at 2^48 spare runs, counts as running out of memory. They take `Turn.has` and `Run.has`, one line each, as the meaning of a turn and a run. They don't say which offset a member gets, or how much time or memory a call takes, except that the slow way of adding up shares is only used when their total is very close to 1. No promise rests on a check at run time, but a `Turn` or a `Run` that you build yourself is checked to be in range.
 
 ## What's only tested
-The errors' messages, the demo, and the offsets in a few examples. test/scale.stet runs a million members and prints its times, but sets no limit on them.
+The errors' messages, the demo, which offset a member gets when several would do, and that neighboring spare turns of the shortest period are listed as one run. test/scale.stet plans, replaces and changes members by the million, and prints its times, but sets no limit on them.
 
-As a second check on what's proved, tests/model.tests compares the package with a slow planner that writes out a table for every base. For gaps up to 16, they have to agree on the refusals, each member's period, how much is spare, and which newcomers get in.
+As a second check on what's proved, tests/model.tests compares the package with a slow planner that writes out a table for every base. For gaps up to 16, they have to agree on the refusals, each member's period, how much is spare, and which newcomers get in. tests/running.tests runs random joins, leaves and changes beside a table of every slot, and checks that nobody misses a deadline as the slots are served.

@@ -9,8 +9,8 @@ import ./turn { Turn, has_all_or_none, has_both_or_neither, unsplit }
 
 type Period = Int where it >= 1
 
-// A cycle stores one turn for each member and never lists its slots, so its size doesn't depend on
-// its length.
+// A cycle stores its members' turns and its spare runs, and never lists its slots, so its size
+// doesn't depend on its length.
 pub type Cycle {
   // Each member's turn, or none if it has left. They're numbered from 0, in the order they joined.
   pub readonly turns: List<Turn?>,
