@@ -188,7 +188,6 @@ pub fn Cycle.admit(edit self, gap: Int) -> Size fails AdmitError {
   turn = @pool.deal(gap) else fail :no_room
   prove turn.has(turn.offset)
   prove not is_taken(@turns, turn.offset)
-  prove not @turns.has(turn)
   member = @turns.size
   @turns.push(turn)
   @roster.add(turn, member)
@@ -267,7 +266,6 @@ pub fn Cycle.change_gap(edit self, member: Int, gap: Int, slot: Int) fails Chang
   prove changed.has(changed.offset) and @pool.copies_of(changed.offset) >= 0
   prove turn.has(changed.offset) or not is_taken(@turns, changed.offset)
   prove has_one_owner_at_most(@turns, changed.offset)
-  prove not @turns.has(changed)
   @turns[member] = changed
   @roster.remove(turn)
   @roster.add(changed, member)

@@ -133,11 +133,15 @@ fn Pool.narrow(edit self, turn: Turn, gap: Int, slot: Int) -> Turn {
 
   var kept = turn
   while kept.period <= gap / 2 {
+    // The part in hand stays in the series, and frequent enough for the gap.
     invariant @base <= kept.period <= gap and is_in_series(@base, kept.period)
+
+    // It has the turn's next slot.
     invariant kept.wait_from(slot) == turn.wait_from(slot) and is_part_of(kept, turn)
+
+    // Each of the turn's other slots is either in it too, or back in the pool.
     invariant is_swap(old self, turn, self, kept)
     invariant @room() + weight(@base, kept.period) == (old self).room() + weight(@base, turn.period)
-    invariant if gap < 2 * turn.period { kept == turn and identical(self, old self) }
     invariant if stays_packed { @is_packed() and @has_none_between(kept.period, gap) }
 
     proof series.doubling_halves_weight(@base, kept.period)
@@ -221,7 +225,6 @@ fn Pool.sparsest_in_time(self, turn: Turn, gap: Int, slot: Int) -> Turn? {
   var limit = gap
   while @spare.sparsest_within(limit) is some(sparsest) {
     decreases max(limit, 0)
-    invariant limit <= gap
     invariant every spare: Turn {
       if @holds(spare) and limit < spare.period <= gap { spare.wait_from(slot) > wait }
     }
@@ -369,7 +372,6 @@ proof fn packed_runs_rise(pool: Pool) {
     is_in_series(pool.base, run.period)
       and (run.period == pool.base or (run.period > pool.base and run.count == 1))
   } by {
-    prove pool.holds(run.first())
     if run.count > 1 {
       second = Turn { offset: run.offset + 1, period: run.period }
       prove run.holds(second) and pool.holds(second)
@@ -411,8 +413,6 @@ proof fn dealt_is_not_held(pool: Pool, turn: Turn) {
   claim not pool.holds(turn)
 
   prove turn.has(turn.offset) and pool.copies_of(turn.offset) == 0
-
-  turn_set.has_its_slots(pool.spare, turn)
 }
 
 pub proof fn has_its_slots(pool: Pool, turn: Turn) {
@@ -434,7 +434,6 @@ pub proof fn lacks_a_slot(pool: Pool, turn: Turn) {
   claim any slot in 0..=Int.max_value() { turn.has(slot) and pool.copies_of(slot) == 0 }
 
   if turn.period <= Int.max_value() / 2 {
-    series.doubling_halves_weight(pool.base, turn.period)
     (first, second) = split_from(turn, 0)
     half = if pool.holds(first) { second } else { first }
     prove not pool.holds(half) and half.has(half.offset) and is_part_of(half, turn)
@@ -456,7 +455,6 @@ pub proof fn lacks_a_slot(pool: Pool, turn: Turn) {
     }
 
     turn_set.has_no_other_slots(pool.spare, turn.offset)
-    prove turn.has(turn.offset) and pool.copies_of(turn.offset) == 0
   }
 }
 
@@ -494,7 +492,6 @@ pub proof fn spare_half_is_alone(pool: Pool, half: Turn) {
     unsplit(half).1.has(missed) and pool.copies_of(missed) == 0
   }
 
-  series.shorter_is_at_most_half(pool.base, pool.base, half.period)
   prove every spare: Turn {
     if pool.holds(spare) and spare.period < half.period { not spare.has(half.offset) }
   } by {
@@ -513,8 +510,6 @@ proof fn cannot_grow_past(pool: Pool, own: Turn, half: Turn, gap: Int) {
   prove own.has(own.offset) and pool.copies_of(own.offset) == 0
   prove every spare: Turn {
     if pool.holds(spare) { not spare.has(own.offset) }
-  } by {
-    has_its_slots(pool, spare)
   }
 
   other_half_lacks_a_slot(pool, half, own.offset)
@@ -546,7 +541,6 @@ proof fn offers_come_from_spare_turns(pool: Pool, own: Turn, gap: Int, slot: Int
   } by {
     has_all_or_none(pool.base, wanted, own)
     if not pool.covers(wanted) { lacks_a_slot(pool, wanted) }
-    prove pool.covers(wanted)
     prove every spare: Turn {
       if pool.holds(spare) and spare.period <= wanted.period and spare.has(wanted.offset) {
         spare.wait_from(slot) <= wanted.wait_from(slot)

@@ -67,7 +67,6 @@ pub fn half_load_admits_everyone(gaps: [Int], founders: Size, ready_gap: Int) ->
   for member in founders..gaps.size {
     invariant cycle.base() == base and cycle.is_packed()
     invariant cycle.room() == base * series.lane_weight - bases.load(base, gaps[..member])
-    invariant every gap in gaps[..member] { gap >= base }
 
     proof demand.fewer_need_no_more(gaps, member + 1)
     prove if gaps[member] >= base { bases.fits(base, gaps[..member + 1]) } by {
@@ -122,6 +121,7 @@ pub fn no_changes_delay_a_turn(
   var now = start
   proof is_due_by_owned_slot(cycle, member, start, due)
   for event in events {
+    // The member's next turn is still no later than the one that it was promised.
     invariant is_due_by(cycle, member, now, due)
 
     match event {

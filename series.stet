@@ -119,8 +119,6 @@ pub proof fn shorter_is_at_most_half(base: Int, shorter: Int, longer: Int) {
   require 1 <= base, shorter < longer, is_in_series(base, shorter), is_in_series(base, longer)
 
   claim longer % 2 == 0 and is_in_series(base, longer / 2) and base <= shorter <= longer / 2
-
-  if shorter > longer / 2 { rounds_to(base, shorter, longer) }
 }
 
 pub proof fn rounds_into_series(base: Int, gap: Int) {

@@ -107,7 +107,6 @@ pub proof fn whole_comes_no_later(base: Int, whole: Turn, part: Turn, slot: Int)
 
   series.shorter_divides_longer(base, whole.period, part.period)
   prove (slot + part.wait_from(slot)).floor_mod(whole.period) == whole.offset
-  wait_is_least(whole, slot, part.wait_from(slot))
 }
 
 pub proof fn wait_is_least(turn: Turn, slot: Int, ahead: Int) {

@@ -248,8 +248,6 @@ pub proof fn lists_its_turns(set: TurnSet) {
       (runs[j].period, runs[j].offset) < (runs[i].period, runs[i].offset)
     }
   }
-
-  set.by_start.is_ascending_when_valid()
 }
 
 pub proof fn has_its_slots(set: TurnSet, turn: Turn) {

@@ -129,7 +129,6 @@ pub fn plan_ready_for(gaps: [Int], ready_gap: Int) -> Cycle fails PlanError | Re
   var cycle = cycles.empty(base, gaps.size)
   for member, gap in gaps {
     invariant cycle.base() == base and cycle.room() >= bases.load(base, gaps[member..])
-    invariant cycle.room() == base * lane_weight - bases.load(base, gaps[..member])
     invariant cycle.turns.size == member and cycle.is_packed()
 
     _ = cycle.admit(gap) catch _ { never }
