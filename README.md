@@ -106,7 +106,9 @@ A cycle's series never changes. A newcomer gets in exactly when some turn of tha
 ## Size and speed
 A cycle never lists its slots, so gaps can be as long as an Int allows. It stores its members' turns and its spare runs, and keeps an empty item in `turns` for each member that has left.
 
-Planning for a million members took about 0.1 s, and finding an owner 25 to 650 ns. In a cycle of that size, joining, leaving or changing took about 1 microsecond. `spare` and `spare_count` go through all the spare runs. The slow case is planning many different shares that total 1, or within a hair of it, and its time grows faster than their number: a million have taken 1.2 to 3.2 s, and four million 18 to 25 s.
+Planning for a million members took about 0.1 s, and finding an owner 25 to 650 ns. In a cycle of that size, joining, leaving or changing took about 1 microsecond. `spare` and `spare_count` go through all the spare runs. Slowing a member down adds a run for each doubling of its period. With a million members each doubled 42 times, a change or a leave took about 80 microseconds, and the program used 3.4 GB.
+
+The slow case in planning is many different shares that total 1, or within a hair of it, and its time grows faster than their number: a million have taken 1.2 to 3.2 s, and four million 18 to 25 s.
 
 ## What's proved
 - No member waits longer than its gap, from any slot, including across the end of the cycle. The same holds for an admitted newcomer, and for a new gap from the slot of the change.
