@@ -1,15 +1,15 @@
 # Notes
 
 ## Open questions about the spec
-None.
+- **May a move make a member wait longer than its gap?** The ticket on moving allows any offset that's spare, but that can break rule 1. A member with a gap of 4 that was served in slot 0, and is moved at slot 4 to offset 3, would wait 7 slots. Rule 1 is kept, so such a move gets a fourth refusal, "not yet", which says how long to wait before it will succeed. If telling the sensor is meant to excuse the longer wait, then rule 1 needs that exception, and the refusal can go.
 
 ## Rules that must always hold
-1. No member ever waits longer than its gap, including across the end of the cycle. A changed gap counts from the slot of the change.
+1. No member ever waits longer than its gap, including across the end of the cycle. That holds across moves too. A changed gap counts from the slot of the change.
 2. No slot is promised to two members.
 3. A slot is offered as spare exactly when nobody owns it.
 4. If the members' shares total half the slots or less, they get a schedule, whatever gap it has to be ready for.
 5. I'm told that demand exceeds all slots exactly when it does, however narrowly. Finding no schedule is a different answer.
-6. Joining, leaving or changing a gap never moves or takes anyone else's turn.
+6. Joining, leaving, changing a gap or moving never moves or takes anyone else's turn.
 7. Changing a member's gap never makes its next turn later, however many changes follow one another.
 8. A newcomer gets in exactly when some turn of the cycle's series, with a period at most its gap, is wholly spare.
 9. No refusal changes anything.
@@ -22,3 +22,7 @@ None.
 - If two series leave the same share spare, the one with the longer shortest period wins.
 - A newcomer's gap is rounded down to the cycle's own series, which starts at an odd number. So a cycle of periods 6 and 12 may admit a gap of 3, but never a gap of 2.
 - A member whose period gets shorter keeps all of its slots if it can. Otherwise its turn comes out of the sparsest spare run that will do, which saves the frequent ones for others.
+- A move is only "not yet" if nothing else refuses it, and the member would miss its deadline. That goes by the gap that it asked for, which may be longer than its period.
+- A member's deadline is its gap after the slot where it was last served. A move leaves the deadline where it was, and a change of gap can only bring it forward.
+- The cycle isn't told when a member joins, so a move takes a new member to have been served one period before its first turn.
+- If a move's slot is before that of the member's last move or change, its deadline isn't known, so the move can't make its next turn later.
