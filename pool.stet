@@ -64,6 +64,39 @@ pub fn Pool.deal(edit self, gap: Int) -> Turn? {
   @narrow(spare, gap, 0)
 }
 
+// Returns the spare turn that a wanted one is part of, or none if any of its slots has been dealt.
+pub fn Pool.spare_around(self, wanted: Turn) -> Turn? {
+  proved require is_in_series(@base, wanted.period)
+
+  claim if result is some(spare) {
+    @holds(spare) and spare.period <= wanted.period and spare.has(wanted.offset)
+  } else {
+    not @covers(wanted)
+  }
+
+  var whole = wanted
+  while not @spare.has(whole) {
+    if whole.period == @base { return none }
+    whole = unsplit(whole).0
+  }
+
+  whole
+}
+
+// Removes a wanted turn, by splitting the spare turn that it's part of.
+pub fn Pool.deal_from(edit self, spare: Turn, wanted: Turn) {
+  proved require is_in_series(@base, wanted.period)
+  proved require @holds(spare), spare.period <= wanted.period, spare.has(wanted.offset)
+
+  claim @base == old @base
+  claim every slot: Int {
+    @copies_of(slot) + Int(wanted.has(slot)) == (old self).copies_of(slot)
+  }
+
+  @spare.remove(spare)
+  _ = @narrow(spare, wanted.period, wanted.offset)
+}
+
 // Takes back a turn that was dealt.
 pub fn Pool.release(edit self, turn: Turn) {
   proved require @has_dealt(turn)

@@ -25,3 +25,19 @@ test "the longest gap leaves a half of every period" {
   expect pool.deal(Int.max_value()) == Turn { offset: 0, period: 1 << 62 }
   expect pool.runs().size == 62
 }
+
+test "a wanted turn is cut out of the spare turn around it" {
+  var pool = Pool.new(3)
+  wanted = Turn { offset: 10, period: 12 }
+  lane = Turn { offset: 1, period: 3 }
+  expect pool.spare_around(wanted) == lane
+  pool.deal_from(lane, wanted)
+  expect pool.runs() == [
+    Run { offset: 0, count: 1, period: 3 },
+    Run { offset: 2, count: 1, period: 3 },
+    Run { offset: 1, count: 1, period: 6 },
+    Run { offset: 4, count: 1, period: 12 },
+  ]
+
+  expect pool.spare_around(each(wanted, lane, Turn { offset: 22, period: 24 })) is none
+}
