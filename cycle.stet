@@ -1,6 +1,7 @@
 // A schedule: who owns each slot, and which slots are spare.
 
 import sorted
+import ./deadline { Deadline }
 import ./pool { Pool }
 import ./roster { Roster }
 import ./run { Run, are_most_frequent_first, have_rising_periods, runs_add_up }
@@ -16,6 +17,8 @@ pub type Cycle {
   pub readonly turns: List<Turn?>,
   // After this many slots, the schedule repeats.
   pub readonly length: Period,
+  // By member, like `turns`. A leaver's is never read again.
+  deadlines: List<Deadline>,
   roster: Roster,
   pool: Pool,
 }
@@ -30,6 +33,10 @@ pub type Cycle {
   }
   claim every turn: Turn {
     if @roster.member_with(turn) is some(member) { member < @turns.size and @turns[member] == turn }
+  }
+
+  claim @deadlines.size == @turns.size and every member, held in @turns {
+    if held is some(turn) { @deadlines[member].is_met_by(turn) }
   }
 
   // The length is the longest period of a present member, or the series' start if there is none.
@@ -90,9 +97,10 @@ pub fn empty(base: Int, capacity: Size = 0) -> Cycle {
   claim result.turns.is_empty() and result.length == base
   claim result.base() == base and result.room() == base * lane_weight and result.is_packed()
 
-  var turns = List<Turn?>()
+  var turns = List<Turn?>(), deadlines = List<Deadline>()
   turns.reserve(capacity)
-  Cycle { turns, length: base, roster: Roster.new(capacity), pool: Pool.new(base) }
+  deadlines.reserve(capacity)
+  Cycle { turns, length: base, deadlines, roster: Roster.new(capacity), pool: Pool.new(base) }
 }
 
 // Returns a member's turn, or none if that number has left or was never given.
@@ -190,6 +198,7 @@ pub fn Cycle.admit(edit self, gap: Int) -> Size fails AdmitError {
   prove not is_taken(@turns, turn.offset)
   member = @turns.size
   @turns.push(turn)
+  @deadlines.push(Deadline.new(turn, gap))
   @roster.add(turn, member)
   @length = max(@length, turn.period)
   member
@@ -222,7 +231,7 @@ pub fn Cycle.change_gap(edit self, member: Int, gap: Int, slot: Int) fails Chang
   claim (fails :gap_below_one) == (before is not none and gap < 1)
   claim if before is some(turn) and gap >= turn.period { succeeds }
   claim if before is some(turn) and turn.period <= gap < 2 * turn.period {
-    identical(self, old self)
+    identical(self, Cycle { ..old self, deadlines: @deadlines })
   }
 
   claim if fails :no_room {
@@ -262,6 +271,9 @@ pub fn Cycle.change_gap(edit self, member: Int, gap: Int, slot: Int) fails Chang
     fail :no_room
   }
 
+  // If a longer gap put the deadline back, changes and moves together could starve a member.
+  max_wait = min(@deadlines[member].max_wait_from(turn, slot), gap - 1)
+  @deadlines[member] = Deadline { gap, since: slot, max_wait }
   if changed == turn { return }
   prove changed.has(changed.offset) and @pool.copies_of(changed.offset) >= 0
   prove turn.has(changed.offset) or not is_taken(@turns, changed.offset)

@@ -42,3 +42,11 @@ test "the spare slots are those that a walk round the cycle finds empty" (
   for slot, owner in owners(cycle) { expect runs.any(run => run.has(slot)) == (owner is none) }
   expect cycle.spare_count() == owners(cycle).count(owner => owner is none)
 }
+
+test "a change of gap is recorded even if the period stays, and can only bring the deadline forward" {
+  (gap, max_wait) = each((7, 5), (6, 5), (5, 4), (2, 1), (20, 5))
+  var cycle = empty(1)
+  _ = cycle.admit(6)
+  cycle.change_gap(0, gap, 1)
+  expect cycle.deadlines == [Deadline { gap, since: 1, max_wait }]
+}
