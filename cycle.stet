@@ -90,6 +90,29 @@ ChangeError is Shown {
   }
 }
 
+// Why a member wasn't moved.
+pub type MoveError =
+  // The number has left, or was never given.
+  | no_such_member
+  // The offset is below 0, or isn't below the member's period.
+  | out_of_range
+  // Another member owns a slot of the new turn.
+  | taken
+  // The member would wait longer than its gap. Wait this many slots, which goes just past its next
+  // turn, and ask again.
+  | not_yet(Int)
+
+MoveError is Shown {
+  fn text(self) -> Text {
+    match self {
+      :no_such_member => LeaveError.no_such_member.text()
+      :out_of_range => "out of range"
+      :taken => "taken"
+      :not_yet(wait) => ChangeError.not_yet(wait).text()
+    }
+  }
+}
+
 // Returns a cycle with no members, whose periods will all be the base times a power of two.
 pub fn empty(base: Int, capacity: Size = 0) -> Cycle {
   require base >= 1
@@ -284,6 +307,30 @@ pub fn Cycle.change_gap(edit self, member: Int, gap: Int, slot: Int) fails Chang
   @length = @roster.longest_period() else never
 }
 
+// Gives a member the turn with this offset and the same period, and returns how many slots after
+// `slot` that turn first comes. `slot` is the first that hasn't been served yet. It's compared with
+// those of earlier moves and changes, so it mustn't be reduced by the length. The member never has
+// to wait longer than its gap, and nobody else's turn moves.
+pub fn Cycle.move(edit self, member: Int, offset: Int, slot: Int) -> Int fails MoveError {
+  turn = @turn_of(member) else fail :no_such_member
+  if offset < 0 or offset >= turn.period { fail :out_of_range }
+  moved = Turn { ..turn, offset }
+  wait = moved.wait_from(slot)
+  if moved == turn { return wait }
+
+  spare = @pool.spare_around(moved) else fail :taken
+  max_wait = @deadlines[member].max_wait_from(turn, slot)
+  if wait > max_wait { fail :not_yet(turn.wait_from(slot) + 1) }
+
+  @pool.deal_from(spare, moved)
+  @pool.release(turn)
+  @turns[member] = moved
+  @deadlines[member] = Deadline { ..@deadlines[member], since: slot, max_wait }
+  @roster.remove(turn)
+  @roster.add(moved, member)
+  wait
+}
+
 spec fn owns(turn: Turn?, slot: Int) -> Bool { turn is some(held) and held.has(slot) }
 
 spec fn is_taken(turns: [Turn?], slot: Int) -> Bool {
@@ -305,7 +352,8 @@ pub spec fn Cycle.room(self) -> Int { @pool.room() }
 // Whether some spare run is frequent enough for a gap.
 pub spec fn Cycle.has_turn_within(self, gap: Int) -> Bool { @pool.has_turn_within(gap) }
 
-// Whether the spare slots are gathered up, as they always are until someone leaves or changes.
+// Whether the spare slots are gathered up, as they always are until someone leaves, changes or
+// moves.
 pub spec fn Cycle.is_packed(self) -> Bool { @pool.is_packed() }
 
 // Whether a turn has the period for a gap, and its slots are all spare or the member's own.

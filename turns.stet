@@ -23,6 +23,7 @@ pub type Run = run.Run
 pub type AdmitError = cycles.AdmitError
 pub type LeaveError = cycles.LeaveError
 pub type ChangeError = cycles.ChangeError
+pub type MoveError = cycles.MoveError
 
 pub type PlanError =
   // This member's gap is 0 or negative. It's the first such.
@@ -84,8 +85,8 @@ pub fn plan(gaps: [Int]) -> Cycle fails PlanError uses nothing {
 }
 
 // Plans as `plan` does, but only on a series that starts at or below `ready_gap`. Until someone
-// leaves or changes, a newcomer with at least that gap always gets in if all the shares, with its
-// own, total a half or less.
+// leaves, changes or moves, a newcomer with at least that gap always gets in if all the shares,
+// with its own, total a half or less.
 pub fn plan_ready_for(gaps: [Int], ready_gap: Int) -> Cycle fails PlanError | ReadyError
     uses nothing {
   spec is_valid = ready_gap >= 1 and demand.are_valid(gaps)
