@@ -75,6 +75,26 @@ fn check_changes(edit rng: random.Rng) {
   Console.print("changes: took {Clock.monotonic() - start}, and {waits} had to wait")
 }
 
+// Every member moves from an even slot to the next one, which makes room for a gap of 2.
+fn check_moves() {
+  gap = 2_097_152
+  var cycle = turns.plan(List.filled(members, gap))
+  start = Clock.monotonic()
+  var moved = 0
+  for offset in 0..gap by 2 {
+    member = cycle.owner(offset) else continue
+    if cycle.move(member, offset + 1, offset + 1) != 0 { panic("a move gave the wrong wait") }
+    moved += 1
+  }
+
+  if moved != members or cycle.spare_count() != 1_097_152 { panic("a move didn't take effect") }
+  if cycle.admit(2) != members or cycle.turn_of(members) != (turns.Turn { offset: 0, period: 2 }) {
+    panic("the newcomer didn't get the even slots")
+  }
+
+  Console.print("moves: took {Clock.monotonic() - start}")
+}
+
 fn main() {
   var rng = random.new(1)
   check_schedule("full", List.filled(members, members))
@@ -94,4 +114,5 @@ fn main() {
   check_turnover("turnover in one lane", 2_097_152, 1, edit rng)
   check_turnover("turnover of whole lanes", Int.max_value(), Int.max_value(), edit rng)
   check_changes(edit rng)
+  check_moves()
 }

@@ -1,4 +1,4 @@
-// Runs a cycle through joins, leaves and changes, beside a slow model that writes out every slot.
+// Runs a cycle through joins, leaves, changes and moves, beside a model that writes out every slot.
 
 import random
 import turns { Cycle, Turn, plan }
@@ -107,29 +107,66 @@ fn change(edit cycle: Cycle, edit model: Model, member: Int, gap: Int, slot: Int
   false
 }
 
-// A member's deadline comes from the gaps that it asked for and the slots that it was served, and
-// not from its turn. A change can only bring it forward.
+fn move(edit cycle: Cycle, edit model: Model, member: Int, offset: Int, slot: Int, deadline: Int?) {
+  turn = model.turn_of(member) else {
+    expect cycle.move(member, offset, slot) fails :no_such_member
+    return
+  }
+
+  if offset < 0 or offset >= turn.period {
+    expect cycle.move(member, offset, slot) fails :out_of_range
+    return
+  }
+
+  moved = Turn { ..turn, offset }
+  first = next_slot(moved, slot)
+  if not model.choices(member, turn.period).has(moved) {
+    expect cycle.move(member, offset, slot) fails :taken
+  } else if first > (deadline else panic("the member has no deadline")) {
+    after_turn = next_slot(turn, slot) + 1
+    expect cycle.move(member, offset, slot) fails :not_yet(wait) and slot + wait == after_turn
+    var later = copy cycle
+    _ = later.move(member, offset, after_turn)
+  } else {
+    expect cycle.move(member, offset, slot) == first - slot
+    model.set_turn(member, moved)
+  }
+}
+
+// A new member counts as having been served one period before its first turn.
+fn first_deadline(model: Model, member: Int, gap: Int, slot: Int) -> Int {
+  turn = model.turn_of(member) else panic("the new member has no turn")
+  next_slot(turn, slot) - turn.period + gap
+}
+
+// After that, a member's deadline comes from the gaps that it asked for and the slots that it was
+// served, and not from its turn. A change can only bring it forward, and a move leaves it alone.
 fn run_wire(start: Int, seed: Int, steps: Int) {
   var rng = random.new(seed)
   var cycle = plan([start])
   var model = Model { start, owners: List.filled(16 * start, none), turns: [none] }
   model.set_turn(0, Turn { offset: 0, period: start })
   var slot = -rng.below(200)
-  var gaps = Map.of_pairs([(0, start)]), deadlines = Map.of_pairs([(0, slot + start - 1)])
+  var gaps = Map.of_pairs([(0, start)])
+  var deadlines = Map.of_pairs([(0, first_deadline(model, 0, start, slot))])
   for _ in 0..steps {
     any_number = rng.below(model.turns.size + 2) - 1
     member = if rng.below(10) == 0 { any_number } else { rng.choice(gaps.keys()) else any_number }
     gap = rng.below(start << (2 + rng.below(4)))
     before = copy cycle
-    match rng.below(10) {
+    match rng.below(15) {
       0..=2 => if admit(edit cycle, edit model, gap) {
         gaps[before.turns.size] = gap
-        deadlines[before.turns.size] = slot + gap - 1
+        deadlines[before.turns.size] = first_deadline(model, before.turns.size, gap, slot)
       }
       3 | 4 => {
         leave(edit cycle, edit model, member)
         gaps.swap_remove(member)
         deadlines.swap_remove(member)
+      }
+      5..=9 => {
+        offset = rng.below((model.turn_of(member)?.period else start) + 2) - 1
+        move(edit cycle, edit model, member, offset, slot, deadlines.get(member))
       }
       else => if change(edit cycle, edit model, member, gap, slot) {
         gaps[member] = gap
@@ -148,7 +185,7 @@ fn run_wire(start: Int, seed: Int, steps: Int) {
 }
 
 test "a running cycle agrees with the model, and nobody misses a deadline" (seed: Int) {
-  run_wire(each(1, 3, 5), seed, 40)
+  run_wire(each(1, 3, 5), seed, 60)
 }
 
-test "it still does after a long run" { run_wire(each(1, 3, 7), 1, 3000) }
+test "it still does after a long run" { run_wire(each(1, 3, 7), 1, 4500) }
