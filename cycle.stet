@@ -209,6 +209,10 @@ pub fn Cycle.admit(edit self, gap: Int) -> Size fails AdmitError {
     @turns[result] is some(turn) and turn.period == rounded(@base(), gap) <= gap
   }
 
+  claim if succeeds {
+    @has_joined_with(result, gap) and @deadlines[..result] == old @deadlines
+  }
+
   claim if succeeds { @length == max(old @length, rounded(@base(), gap)) }
   claim if succeeds { @room() == (old self).room() - weight(@base(), gap) }
   claim @base() == (old self).base()
@@ -281,6 +285,11 @@ pub fn Cycle.change_gap(edit self, member: Int, gap: Int, slot: Int) fails Chang
       and (gap < turn.period or changed.wait_from(slot) == turn.wait_from(slot))
   }
 
+  claim if succeeds {
+    max_wait = min((old self).max_wait_of(member, slot), gap - 1)
+    @deadlines == (old @deadlines).with_item_at(member, Deadline { gap, since: slot, max_wait })
+  }
+
   claim @base() == (old self).base()
   claim terminates
   claim never panics except [sorted.SortedMap.count_one_more]
@@ -312,12 +321,41 @@ pub fn Cycle.change_gap(edit self, member: Int, gap: Int, slot: Int) fails Chang
 // those of earlier moves and changes, so it mustn't be reduced by the length. The member never has
 // to wait longer than its gap, and nobody else's turn moves.
 pub fn Cycle.move(edit self, member: Int, offset: Int, slot: Int) -> Int fails MoveError {
+  spec before = (old self).turn_of(member)
+
+  claim (fails :no_such_member) == (before is none)
+  claim (fails :out_of_range) == (before is some(turn) and not (0 <= offset < turn.period))
+  claim if before is some(turn) and 0 <= offset < turn.period {
+    wanted = Turn { ..turn, offset }
+    is_open = (old self).is_open_to(member, wanted)
+    is_in_time = wanted.wait_from(slot) <= (old self).max_wait_of(member, slot)
+    (fails :taken) == not is_open and succeeds == (is_open and is_in_time)
+  }
+
+  claim if before is some(turn) and fails :not_yet(wait) { wait == turn.wait_from(slot) + 1 }
+  claim if fails or before?.offset == offset { identical(self, old self) }
+  claim if succeeds and before is some(turn) {
+    @turns == (old @turns).with_item_at(member, Turn { ..turn, offset })
+      and result == Turn { ..turn, offset }.wait_from(slot)
+  }
+
+  claim if succeeds and before?.offset != offset {
+    max_wait = (old self).max_wait_of(member, slot)
+    kept = Deadline { ..(old @deadlines)[member], since: slot, max_wait }
+    @deadlines == (old @deadlines).with_item_at(member, kept)
+  }
+
+  claim @length == old @length and @base() == (old self).base()
+  claim terminates
+  claim never panics except [sorted.SortedMap.count_one_more]
+
   turn = @turn_of(member) else fail :no_such_member
   if offset < 0 or offset >= turn.period { fail :out_of_range }
   moved = Turn { ..turn, offset }
   wait = moved.wait_from(slot)
   if moved == turn { return wait }
 
+  proof open_turn_is_spare(self, member, turn, moved)
   spare = @pool.spare_around(moved) else fail :taken
   max_wait = @deadlines[member].max_wait_from(turn, slot)
   if wait > max_wait { fail :not_yet(turn.wait_from(slot) + 1) }
@@ -356,11 +394,32 @@ pub spec fn Cycle.has_turn_within(self, gap: Int) -> Bool { @pool.has_turn_withi
 // moves.
 pub spec fn Cycle.is_packed(self) -> Bool { @pool.is_packed() }
 
-// Whether a turn has the period for a gap, and its slots are all spare or the member's own.
+// Whether a turn has the period for a gap, and is open to the member.
 pub spec fn Cycle.could_take(self, member: Int, gap: Int, turn: Turn) -> Bool {
-  turn.period == rounded(@base(), gap) <= gap and every slot: Int {
+  turn.period == rounded(@base(), gap) <= gap and @is_open_to(member, turn)
+}
+
+// Whether a turn's slots are all spare or the member's own.
+pub spec fn Cycle.is_open_to(self, member: Int, turn: Turn) -> Bool {
+  every slot: Int {
     if turn.has(slot) { @owner(slot) is none or @owner(slot) == member }
   }
+}
+
+// Whether a member has this gap, and hasn't been changed or moved.
+pub spec fn Cycle.has_joined_with(self, member: Int, gap: Int) -> Bool {
+  @turn_of(member) is some(turn) and @deadlines[member].is_new(turn, gap)
+}
+
+// Whether the cycle knows at slot `now` that a member has this gap, and has to be served by `due`.
+pub spec fn Cycle.has_deadline(self, member: Int, gap: Int, now: Int, due: Int) -> Bool {
+  @turn_of(member) is some(turn) and @deadlines[member].is_at(turn, gap, now, due)
+}
+
+// How many slots after `slot` a present member has to be served by.
+pub spec fn Cycle.max_wait_of(self, member: Int, slot: Int) -> Int {
+  turn = @turn_of(member) else return 0
+  @deadlines[member].max_wait_from(turn, slot)
 }
 
 proof fn choices_are_offers(cycle: Cycle, member: Int, own: Turn, gap: Int) {
@@ -392,6 +451,16 @@ proof fn spare_turn_gives_a_choice(cycle: Cycle, member: Int, gap: Int) {
     pool.has_its_slots(cycle.pool, spare)
     prove cycle.could_take(member, gap, part)
   }
+}
+
+// Two turns with one period share no slot, so the member's own slots are no help to a move.
+proof fn open_turn_is_spare(cycle: Cycle, member: Int, own: Turn, wanted: Turn) {
+  require 0 <= member < cycle.turns.size, cycle.turns[member] == own
+  require wanted.period == own.period, wanted != own
+
+  claim if cycle.is_open_to(member, wanted) { cycle.pool.covers(wanted) }
+
+  if not cycle.pool.covers(wanted) { pool.lacks_a_slot(cycle.pool, wanted) }
 }
 
 // Whoever has some of a spare turn's other half comes around no more often than it does.
@@ -440,4 +509,30 @@ pub proof fn is_offered_or_taken(cycle: Cycle, turn: Turn) {
     or any slot in 0..=Int.max_value() { turn.has(slot) and cycle.owner(slot) is not none }
 
   if not cycle.pool.has_turn_within(turn.period) { pool.lacks_a_slot(cycle.pool, turn) }
+}
+
+pub proof fn deadline_starts(cycle: Cycle, member: Int, gap: Int, now: Int) {
+  require cycle.has_joined_with(member, gap), Int.min_value() <= now <= Int.max_value()
+
+  claim cycle.turn_of(member) is some(turn)
+    and cycle.has_deadline(member, gap, now, now + turn.wait_from(now) - turn.period + gap)
+
+  if cycle.turn_of(member) is some(turn) {
+    deadline.starts_a_period_back(cycle.deadlines[member], turn, gap, now)
+  }
+}
+
+pub proof fn deadline_follows(cycle: Cycle, member: Int, gap: Int, now: Int, due: Int) {
+  require cycle.has_deadline(member, gap, now, due), now < Int.max_value()
+
+  claim cycle.has_deadline(
+    member,
+    gap,
+    now + 1,
+    if cycle.owner(now) == member { now + gap } else { due },
+  )
+
+  if cycle.turn_of(member) is some(turn) {
+    deadline.follows_the_slots(cycle.deadlines[member], turn, gap, now, due)
+  }
 }

@@ -1,7 +1,7 @@
 // How long a member can wait for its next turn. Its turn doesn't say, because its gap may be longer
 // than its period, and it may last have been served in another place.
 
-import ./turn { Turn }
+import ./turn as turn_rules { Turn }
 
 // The member's turn was last set at slot `since`, and it could then wait `max_wait` more slots.
 pub data Deadline { gap: Int, since: Int, max_wait: Int }
@@ -10,10 +10,7 @@ pub data Deadline { gap: Int, since: Int, max_wait: Int }
 pub fn Deadline.new(turn: Turn, gap: Int) -> Deadline {
   proved require turn.period <= gap
 
-  claim result.gap == gap and result.since == Int.min_value() and result.is_met_by(turn)
-  claim every slot: Int {
-    result.max_wait_from(turn, slot) == turn.wait_from(slot) + gap - turn.period
-  }
+  claim result.is_new(turn, gap) and result.is_met_by(turn)
 
   since = Int.min_value()
   Deadline { gap, since, max_wait: turn.wait_from(since) + (gap - turn.period) }
@@ -40,4 +37,44 @@ pub fn Deadline.max_wait_from(self, turn: Turn, slot: Int) -> Int {
 // Whether the turn comes in time, and then often enough.
 pub spec fn Deadline.is_met_by(self, turn: Turn) -> Bool {
   turn.period <= @gap and turn.wait_from(@since) <= @max_wait < @gap
+}
+
+pub spec fn Deadline.is_new(self, turn: Turn, gap: Int) -> Bool {
+  @gap == gap
+    and @since == Int.min_value()
+    and @max_wait == turn.wait_from(@since) + gap - turn.period
+}
+
+// Whether, seen from slot `now`, the member has this gap and has to be served by slot `due`.
+pub spec fn Deadline.is_at(self, turn: Turn, gap: Int, now: Int, due: Int) -> Bool {
+  @is_met_by(turn)
+    and @gap == gap
+    and @since <= now <= Int.max_value()
+    and now + @max_wait_from(turn, now) == due
+}
+
+// A new member counts as having been served one period before its first turn.
+pub proof fn starts_a_period_back(deadline: Deadline, turn: Turn, gap: Int, now: Int) {
+  require deadline.is_met_by(turn), deadline.is_new(turn, gap)
+  require Int.min_value() <= now <= Int.max_value()
+
+  claim deadline.is_at(turn, gap, now, now + turn.wait_from(now) - turn.period + gap)
+
+  if now - deadline.since <= turn.wait_from(deadline.since) {
+    turn_rules.wait_counts_down(turn, deadline.since, now)
+  }
+}
+
+// Serving the member gives it a whole gap again, and any other slot leaves its deadline alone.
+pub proof fn follows_the_slots(deadline: Deadline, turn: Turn, gap: Int, now: Int, due: Int) {
+  require deadline.is_at(turn, gap, now, due), now < Int.max_value()
+
+  claim deadline.is_at(turn, gap, now + 1, if turn.has(now) { now + gap } else { due })
+
+  if now - deadline.since <= turn.wait_from(deadline.since) {
+    turn_rules.wait_counts_down(turn, deadline.since, now)
+  }
+
+  prove turn.wait_from(now + 1)
+    == if turn.has(now) { turn.period - 1 } else { turn.wait_from(now) - 1 }
 }

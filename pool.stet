@@ -76,7 +76,13 @@ pub fn Pool.spare_around(self, wanted: Turn) -> Turn? {
 
   var whole = wanted
   while not @spare.has(whole) {
+    decreases whole.period
+    invariant is_widening(@base, wanted, whole, @base)
+    invariant if @covers(wanted) { @covers(whole) }
+
+    proof cover_is_wider(self, whole)
     if whole.period == @base { return none }
+    proof series.shorter_is_at_most_half(@base, @base, whole.period)
     whole = unsplit(whole).0
   }
 
@@ -94,7 +100,8 @@ pub fn Pool.deal_from(edit self, spare: Turn, wanted: Turn) {
   }
 
   @spare.remove(spare)
-  _ = @narrow(spare, wanted.period, wanted.offset)
+  dealt = @narrow(spare, wanted.period, wanted.offset)
+  prove dealt == wanted
 }
 
 // Takes back a turn that was dealt.

@@ -102,11 +102,33 @@ pub fn changing_harms_nobody(edit cycle: Cycle, member: Int, gap: Int, now: Int,
   proof comes_within_period(cycle, member, slot, gap)
 }
 
-pub type Event = serve | admit(Int) | leave(Int) | change((Int, Int))
+// After a move, the member has just the slots of its new turn, and the answer leads to the first of
+// them. Everyone else has just the slots they had.
+pub fn moving_harms_nobody(
+  edit cycle: Cycle,
+  member: Int,
+  offset: Int,
+  now: Int,
+  slot: Int,
+) -> Int {
+  claim if succeeds and (old cycle).turn_of(member) is some(turn) {
+    (cycle.owner(slot) == member) == (slot.floor_mod(turn.period) == offset)
+      and 0 <= result < turn.period
+      and (now + result).floor_mod(turn.period) == offset
+  }
+
+  claim every other: Size {
+    other == member or (cycle.owner(slot) == other) == ((old cycle).owner(slot) == other)
+  }
+
+  cycle.move(member, offset, now)
+}
+
+pub type Event = serve | admit(Int) | leave(Int) | change((Int, Int)) | move((Int, Int))
 
 // Runs a cycle from slot `start`, and returns the slot it reaches without serving the member. If
 // the member was due at some slot, it's never passed over, whoever joins, leaves or changes
-// meanwhile.
+// meanwhile, and whoever else moves.
 pub fn no_changes_delay_a_turn(
   edit cycle: Cycle,
   events: [Event],
@@ -135,10 +157,67 @@ pub fn no_changes_delay_a_turn(
         cycle.leave(leaver) catch _ { continue }
       }
       :change((changer, gap)) => cycle.change_gap(changer, gap, now) catch _ { continue }
+      :move((mover, offset)) => if mover != member {
+        _ = cycle.move(mover, offset, now) catch _ { continue }
+      }
     }
   }
 
   now
+}
+
+pub type Fault = missed_deadline | needless_wait
+
+// Runs a cycle from slot `start`, and keeps a member's deadline by hand, from the gaps that it asks
+// for and the slots that it's served. However it and the others move or change, it never misses
+// that deadline, and a move is only told to wait if it would have.
+pub fn moves_keep_the_gap(
+  edit cycle: Cycle,
+  events: [Event],
+  member: Size,
+  first_gap: Int,
+  start: Int,
+) -> Fault? {
+  proved require cycle.has_joined_with(member, first_gap), start + events.size <= Int.max_value()
+
+  claim result is none
+
+  first = cycle.turn_of(member) else never
+  var now = start, gap = first_gap
+  var due = i128(start) + first.wait_from(start) - first.period + gap
+  proof cycles.deadline_starts(cycle, member, gap, now)
+  for at, event in events {
+    invariant cycle.has_deadline(member, gap, now, due) and now <= start + at
+
+    match event {
+      :serve => {
+        proof cycles.deadline_follows(cycle, member, gap, now, due)
+        if cycle.owner(now) == member { due = i128(now) + gap }
+        now += 1
+        if now > due { return :missed_deadline }
+      }
+      :admit(new_gap) => _ = cycle.admit(new_gap) catch _ { continue }
+      :leave(leaver) => if leaver != member {
+        cycle.leave(leaver) catch _ { continue }
+      }
+      :change((changer, new_gap)) => {
+        cycle.change_gap(changer, new_gap, now) catch _ { continue }
+        if changer == member {
+          gap = new_gap
+          due = min(due, i128(now) + gap - 1)
+        }
+      }
+      :move((mover, offset)) => _ = cycle.move(mover, offset, now) catch e {
+        if mover == member and e is :not_yet(_) and cycle.turn_of(member) is some(turn) {
+          if i128(now) + Turn { ..turn, offset }.wait_from(now) <= due { return :needless_wait }
+        }
+
+        continue
+      }
+    }
+  }
+
+  none
 }
 
 // A member that's told "not yet" gets its change if it asks again after the wait. A slot a whole
@@ -150,6 +229,24 @@ pub fn waiting_is_enough(edit cycle: Cycle, member: Int, gap: Int, slot: Int, la
     if e is :not_yet(wait) and (i128(slot) + wait - later) % cycle.length == 0 {
       proof wait_is_longest_after_turn(cycle, member, slot, later)
       cycle.change_gap(member, gap, later)
+    }
+  }
+}
+
+// The same goes for a move.
+pub fn waiting_is_enough_to_move(
+  edit cycle: Cycle,
+  member: Int,
+  offset: Int,
+  slot: Int,
+  later: Int,
+) {
+  claim succeeds
+
+  _ = cycle.move(member, offset, slot) catch e {
+    if e is :not_yet(wait) and (i128(slot) + wait - later) % cycle.length == 0 {
+      proof wait_is_longest_after_turn(cycle, member, slot, later)
+      _ = cycle.move(member, offset, later)
     }
   }
 }

@@ -114,3 +114,9 @@ pub proof fn wait_is_least(turn: Turn, slot: Int, ahead: Int) {
 
   claim turn.wait_from(slot) <= ahead
 }
+
+pub proof fn wait_counts_down(turn: Turn, slot: Int, later: Int) {
+  require Int.min_value() <= slot <= later <= Int.max_value(), later - slot <= turn.wait_from(slot)
+
+  claim later + turn.wait_from(later) == slot + turn.wait_from(slot)
+}

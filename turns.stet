@@ -75,6 +75,10 @@ pub fn plan(gaps: [Int]) -> Cycle fails PlanError uses nothing {
   }
 
   claim if succeeds {
+    every member, gap in gaps { result.has_joined_with(member, gap) }
+  }
+
+  claim if succeeds {
     result.length == 1 or any gap in gaps { result.length <= gap }
   }
 
@@ -116,6 +120,10 @@ pub fn plan_ready_for(gaps: [Int], ready_gap: Int) -> Cycle fails PlanError | Re
   }
 
   claim if succeeds {
+    every member, gap in gaps { result.has_joined_with(member, gap) }
+  }
+
+  claim if succeeds {
     result.length == 1 or any gap in gaps { result.length <= gap }
   }
 
@@ -131,6 +139,7 @@ pub fn plan_ready_for(gaps: [Int], ready_gap: Int) -> Cycle fails PlanError | Re
   for member, gap in gaps {
     invariant cycle.base() == base and cycle.room() >= bases.load(base, gaps[member..])
     invariant cycle.turns.size == member and cycle.is_packed()
+    invariant every earlier in 0..member { cycle.has_joined_with(earlier, gaps[earlier]) }
 
     _ = cycle.admit(gap) catch _ { never }
   }

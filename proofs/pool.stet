@@ -129,6 +129,29 @@ pub proof fn lacks_a_slot(pool: Pool, turn: Turn) {
   }
 }
 
+// A turn that's only a part of a spare one was split from a turn that the spare one has too.
+proof fn cover_is_wider(pool: Pool, turn: Turn) {
+  require is_in_series(pool.base, turn.period), not pool.holds(turn)
+
+  claim if pool.covers(turn) {
+    turn.period > pool.base and turn.period % 2 == 0 and pool.covers(unsplit(turn).0)
+  }
+
+  prove every spare: Turn {
+    if pool.holds(spare) and spare.period <= turn.period and spare.has(turn.offset) {
+      pool.base <= spare.period < turn.period
+        and turn.period % 2 == 0
+        and spare.period <= unsplit(turn).0.period
+        and spare.has(unsplit(turn).0.offset)
+    }
+  } by {
+    prove spare.period != turn.period
+    series.shorter_is_at_most_half(pool.base, spare.period, turn.period)
+    has_all_or_none(pool.base, spare, unsplit(turn).0)
+    prove turn.has(turn.offset) and unsplit(turn).0.has(turn.offset)
+  }
+}
+
 // If nothing more frequent has one half, then the other is either in the pool or partly dealt.
 proof fn other_half_lacks_a_slot(pool: Pool, half: Turn, slot: Int) {
   require is_in_series(pool.base, half.period),
