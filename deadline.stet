@@ -59,10 +59,6 @@ pub proof fn starts_a_period_back(deadline: Deadline, turn: Turn, gap: Int, now:
   require Int.min_value() <= now <= Int.max_value()
 
   claim deadline.is_at(turn, gap, now, now + turn.wait_from(now) - turn.period + gap)
-
-  if now - deadline.since <= turn.wait_from(deadline.since) {
-    turn_rules.wait_counts_down(turn, deadline.since, now)
-  }
 }
 
 // Serving the member gives it a whole gap again, and any other slot leaves its deadline alone.

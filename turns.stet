@@ -139,7 +139,6 @@ pub fn plan_ready_for(gaps: [Int], ready_gap: Int) -> Cycle fails PlanError | Re
   for member, gap in gaps {
     invariant cycle.base() == base and cycle.room() >= bases.load(base, gaps[member..])
     invariant cycle.turns.size == member and cycle.is_packed()
-    invariant every earlier in 0..member { cycle.has_joined_with(earlier, gaps[earlier]) }
 
     _ = cycle.admit(gap) catch _ { never }
   }

@@ -145,7 +145,6 @@ proof fn cover_is_wider(pool: Pool, turn: Turn) {
         and spare.has(unsplit(turn).0.offset)
     }
   } by {
-    prove spare.period != turn.period
     series.shorter_is_at_most_half(pool.base, spare.period, turn.period)
     has_all_or_none(pool.base, spare, unsplit(turn).0)
     prove turn.has(turn.offset) and unsplit(turn).0.has(turn.offset)
@@ -202,6 +201,8 @@ proof fn cannot_grow_past(pool: Pool, own: Turn, half: Turn, gap: Int) {
   claim not pool.can_grow(own, gap)
 
   prove own.has(own.offset) and pool.copies_of(own.offset) == 0
+
+  // The owner's slot has been dealt, so no more frequent spare turn has this half.
   prove every spare: Turn {
     if pool.holds(spare) { not spare.has(own.offset) }
   }
