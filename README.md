@@ -38,11 +38,12 @@ demo/main.stet draws that cycle. Build and run it with `stet build demo/main.ste
 | `cycle.length` | The number of slots after which it repeats. That's the longest period of a present member, or the series' start if there is none. |
 | `cycle.turn_of(member)` | That member's `offset` and `period`, or none if the number has left or was never given. A turn's `wait_from(slot)` counts the slots until it's next. |
 | `cycle.turns` | The same, as a list with an item for each number given so far. |
-| `cycle.spare()` | The spare slots, as runs, the most frequent first. Each is `count` slots from `offset`, again every `period`. There are at most 63 until someone leaves or changes, and then there may be many with one period. |
+| `cycle.spare()` | The spare slots, as runs, the most frequent first. Each is `count` slots from `offset`, again every `period`. There are at most 63 until someone leaves, changes or moves, and then there may be many with one period. |
 | `cycle.spare_count()` | How many of the `length` slots are spare. |
 | `cycle.admit(gap)` | A newcomer's number. It fails with `:no_room` or `:gap_below_one`. The cycle may get longer. |
 | `cycle.leave(member)` | Makes its slots spare at once. Its number is never given again. It fails with `:no_such_member`. |
 | `cycle.change_gap(member, gap, slot)` | Rounds the new gap down to the series, and gives the member that period. `slot` is the first that hasn't been served yet. |
+| `cycle.move(member, offset, slot)` | Gives the member the turn with that offset and the same period. It returns how many slots there are from `slot` to its first turn there. |
 
 | `plan` fails with | When |
 |-|-|
@@ -53,7 +54,7 @@ demo/main.stet draws that cycle. Build and run it with `stet build demo/main.ste
 `plan_ready_for` fails in the same ways, but only tries the series that start low enough. Before any of those, it fails with `:ready_gap_below_one` if the named gap is 0 or negative.
 
 ## Changing a running cycle
-Members can join, leave and change their gaps between any two slots, and nobody else's turn moves. That isn't so of a switch to a new plan, which can miss anyone's deadline.
+Members can join, leave, change their gaps and move between any two slots, and nobody else's turn moves. That isn't so of a switch to a new plan, which can miss anyone's deadline.
 
 ```stet
 import local/turns
@@ -87,7 +88,7 @@ fn main() {
 }
 ```
 
-A member's *next turn* is its first at or after the slot that you give, and a change never makes it later. The same period changes nothing. A longer one always succeeds, and the next turn stays where it was. A shorter one needs a turn whose slots are all spare or the member's own, and which comes no later.
+A member's *next turn* is its first at or after the slot that you give, and a change never makes it later. The same period changes no turn, though the new gap then limits a move. A longer one always succeeds, and the next turn stays where it was. A shorter one needs a turn whose slots are all spare or the member's own, and which comes no later.
 
 | `change_gap` fails with | When |
 |-|-|
@@ -100,20 +101,52 @@ No refusal changes anything. Keep counting slots as you were across a change, ev
 
 ### Room for newcomers
 A cycle's series never changes. A newcomer gets in exactly when some turn of that series, with a period at most its gap, is wholly spare. So there are two ways to have plenty spare and no room:
-- **The series starts too high.** `plan([1000])` uses 125, 250, 500, 1000, and admits no gap below 125. To avoid that, name the gap with `plan_ready_for`. Then, until someone leaves or changes, a newcomer with at least that gap always gets in if all the shares, with its own, total a half or less.
-- **Scattered leavers may free no frequent turn.** Freed slots join up where they can, but nobody is moved to bring them together. If members 1 and 2 leave `plan([4, 4, 4, 4])`, slots 1 and 2 of every 4 are spare, and a gap of 2 finds no room.
+- **The series starts too high.** `plan([1000])` uses 125, 250, 500, 1000, and admits no gap below 125. To avoid that, name the gap with `plan_ready_for`. Then, until someone leaves, changes or moves, a newcomer with at least that gap always gets in if all the shares, with its own, total a half or less.
+- **Scattered leavers may free no frequent turn.** Freed slots join up where they can, but nobody is moved to bring them together unless you ask. If members 1 and 2 leave `plan([4, 4, 4, 4])`, slots 1 and 2 of every 4 are spare, and a gap of 2 finds no room.
+
+### Moving a member
+Moving whoever is in the way makes room for that gap of 2:
+
+```stet
+import local/turns
+
+fn main() {
+  // The offsets are 0, 2, 1 and 3, so these leavers free slots 1 and 2 of every 4.
+  var cycle = turns.plan([4, 4, 4, 4])
+  cycle.leave(1)
+  cycle.leave(2)
+
+  // Slot 0 has been served. Sensor 3 moves to offset 2, which frees all the odd slots.
+  wait = cycle.move(3, 2, 1)
+  Console.print("sensor 3 is next in slot {1 + wait}")
+  Console.print("sensor {cycle.admit(2)} joins")
+}
+```
+
+The member keeps its number and its period. Its old slots are spare at once, and join up as a leaver's do. The length and the series stay the same. Moving to the offset that it already has succeeds and changes nothing.
+
+| `move` fails with the first of | When |
+|-|-|
+| `:no_such_member` | The number has left, or was never given. |
+| `:out_of_range` | The offset is below 0, or isn't below the member's period. |
+| `:taken` | Another member owns a slot of the new turn. |
+| `:not_yet(wait)` | The new turn comes so late that the member would wait longer than its gap. Serve `wait` more slots, which goes just past the member's next turn. Asking again then succeeds, if nothing else has changed. |
+
+A member that was served in slot 0 with a gap of 4 has to be served again by slot 4. So it can move to offset 3 at slot 1, 2 or 3, but at slot 4 it's told to wait one slot. A move that doesn't make the next turn later never has to wait.
+
+The cycle tells when a member was last served from the slots that you give to `move` and `change_gap`. **If you move members, give both calls a count that keeps rising,** and don't reduce it by the length. Otherwise a whole lap can look like no time at all, and a move could overrun a gap.
 
 ## Size and speed
-A cycle never lists its slots, so gaps can be as long as an Int allows. It stores its members' turns and its spare runs, and keeps an empty item in `turns` for each member that has left.
+A cycle never lists its slots, so gaps can be as long as an Int allows. It stores its members' turns and deadlines and its spare runs, and keeps an empty item in `turns` and an unused deadline for each member that has left.
 
-Planning for a million members took about 0.1 s, and finding an owner 25 to 650 ns. In a cycle of that size, joining, leaving or changing took about 1 microsecond. `spare` and `spare_count` go through all the spare runs. Slowing a member down adds a run for each doubling of its period. With a million members each doubled 42 times, a change or a leave took about 80 microseconds, and the program used 3.4 GB.
+Planning for a million members took about 0.1 s, and finding an owner 25 to 650 ns. In a cycle of that size, joining, leaving or changing took about 1 microsecond, and a move takes up to twice as long as a leave. `spare` and `spare_count` go through all the spare runs. Slowing a member down adds a run for each doubling of its period. With a million members each doubled 42 times, a change or a leave took about 80 microseconds, and the program used 3.4 GB. Moving a million members with periods of 2^62 to random offsets scatters the runs as badly, and took about 200 microseconds a move.
 
 The slow case in planning is many different shares that total 1, or within a hair of it, and its time grows faster than their number: a million have taken 1.2 to 3.2 s, and four million 18 to 25 s.
 
 ## What's proved
 - No member waits longer than its gap, from any slot, including across the end of the cycle. The same holds for an admitted newcomer, and for a new gap from the slot of the change.
 - No slot is promised to two members, and `owner` agrees with `turns` and repeats every `length` slots.
-- `spare` lists each slot that nobody owns once, and no others. The most frequent runs come first. Until someone leaves or changes, there are at most 63, each with a longer period than the one before.
+- `spare` lists each slot that nobody owns once, and no others. The most frequent runs come first. Until someone leaves, changes or moves, there are at most 63, each with a longer period than the one before.
 - `spare_count` is the number of slots from 0 to `length - 1` for which `owner` gives none.
 - `length` is the longest period of a present member, or the series' start if there is none. No call changes the series.
 - `plan` finds a schedule whenever the shares total a half or less.
@@ -126,14 +159,17 @@ The slow case in planning is many different shares that total 1, or within a hai
 - `admit` succeeds exactly when a spare run is frequent enough. It takes no slot from anyone, and changes nothing when it fails.
 - When `admit` finds no room, every turn in the cycle's series that's frequent enough has a slot that somebody owns. A turn outside the series may still be spare.
 - `leave` succeeds exactly when the member is present. Its slots become spare, and no other slot changes. A newcomer's number is one that has never been given.
-- `change_gap` gives the member its new gap rounded down to the series, and leaves everyone else just the slots that they had. The same period changes nothing, and a longer one keeps the next turn.
-- A member's next turn never gets later, through any run of served slots, changes, newcomers and other members leaving.
-- `change_gap` is refused exactly as its table says, and asking again after the wait succeeds. A refused `leave` or `change_gap` changes nothing.
-- `plan` and `plan_ready_for` always end, and don't panic unless memory or the stack runs out. `owner`, `spare`, `spare_count`, `admit`, `leave`, `change_gap` and `wait_from` always end too, and don't panic unless memory runs out.
+- `change_gap` gives the member its new gap rounded down to the series, and leaves everyone else just the slots that they had. The same period changes no turn or spare run, and a longer one keeps the next turn.
+- A member's next turn never gets later, through any run of served slots, changes, newcomers and other members leaving or moving.
+- `change_gap` is refused exactly as its table says, and asking again after the wait succeeds. A refused `leave`, `change_gap` or `move` changes nothing.
+- `move` gives the member just the slots of its new turn, returns the wait for the first of them, and leaves everyone else just the slots that they had. The length stays the same, and a move to the same offset changes nothing.
+- `move` is refused exactly as its table says, and asking again after the wait succeeds.
+- No member waits longer than its gap through any run of served slots, moves, changes, newcomers and leavers, so long as each call is given the current slot of a rising count. A move is only told to wait if the member would miss its deadline, which NOTES.md defines.
+- `plan` and `plan_ready_for` always end, and don't panic unless memory or the stack runs out. `owner`, `spare`, `spare_count`, `admit`, `leave`, `change_gap`, `move` and `wait_from` always end too, and don't panic unless memory runs out.
 
-The proofs assume the claims of Stet's own libraries, such as its sort, its sorted map and its big integers. Filling that map, at 2^48 spare runs, counts as running out of memory. They take `Turn.has` and `Run.has`, one line each, as the meaning of a turn and a run. They don't say which offset a member gets, or how much time or memory a call takes, except that the slow way of adding up shares is only used when their total is very close to 1. No promise rests on a check at run time, but a `Turn` or a `Run` that you build yourself is checked to be in range.
+The proofs assume the claims of Stet's own libraries, such as its sort, its sorted map and its big integers. Filling that map, at 2^48 spare runs, counts as running out of memory. They take `Turn.has` and `Run.has`, one line each, as the meaning of a turn and a run. They don't say which offset a member gets, unless you choose it, or how much time or memory a call takes, except that the slow way of adding up shares is only used when their total is very close to 1. No promise rests on a check at run time, but a `Turn` or a `Run` that you build yourself is checked to be in range.
 
 ## What's only tested
-The errors' messages, the demo, which offset a member gets when several would do, and that neighboring spare turns of the shortest period are listed as one run. test/scale.stet plans, replaces and changes members by the million, and prints its times, but sets no limit on them.
+The errors' messages, the demo, which offset a member gets when several would do, and that neighboring spare turns of the shortest period are listed as one run. test/scale.stet plans, replaces, changes and moves members by the million, and prints its times, but sets no limit on them.
 
-As a second check on what's proved, tests/model.tests compares the package with a slow planner that writes out a table for every base. For gaps up to 16, they have to agree on the refusals, each member's period, how much is spare, and which newcomers get in. tests/running.tests runs random joins, leaves and changes beside a table of every slot, and checks that nobody misses a deadline as the slots are served.
+As a second check on what's proved, tests/model.tests compares the package with a slow planner that writes out a table for every base. For gaps up to 16, they have to agree on the refusals, each member's period, how much is spare, and which newcomers get in. tests/running.tests runs random joins, leaves, changes and moves beside a table of every slot, and checks that nobody misses a deadline as the slots are served.
