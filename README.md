@@ -130,9 +130,13 @@ The member keeps its number and its period. Its old slots are spare at once, and
 | `:no_such_member` | The number has left, or was never given. |
 | `:out_of_range` | The offset is below 0, or isn't below the member's period. |
 | `:taken` | Another member owns a slot of the new turn. |
-| `:not_yet(wait)` | The new turn comes so late that the member would wait longer than its gap. Serve `wait` more slots, which goes just past the member's next turn. Asking again then succeeds, if nothing else has changed. |
+| `:not_yet(wait)` | The new turn would first come after the member's deadline. Serve `wait` more slots, which goes just past the member's next turn. Asking again then succeeds, if nothing else has changed. |
 
-A member that was served in slot 0 with a gap of 4 has to be served again by slot 4. So it can move to offset 3 at slot 1, 2 or 3, but at slot 4 it's told to wait one slot. A move that doesn't make the next turn later never has to wait.
+A member's *deadline* is the slot where it was last served, plus its gap. One that was served in slot 0 with a gap of 4 has to be served again by slot 4. So it can move to offset 3 at slot 1, 2 or 3, but at slot 4 it's told to wait one slot. A move that doesn't make the next turn later never has to wait.
+
+In two cases the deadline is earlier than you might expect, so a move may be told to wait though it would keep the gap:
+- A member that hasn't been served yet counts as served one period before its first turn. So on a new `plan([4])`, a move to offset 3 at slot 0 has to wait.
+- A change of gap can bring the deadline forward, but never puts it back. A longer gap only helps a move once the member has been served again.
 
 The cycle tells when a member was last served from the slots that you give to `move` and `change_gap`. **If you move members, give both calls a count that keeps rising,** and don't reduce it by the length. Otherwise a whole lap can look like no time at all, and a move could overrun a gap.
 
@@ -144,30 +148,42 @@ Planning for a million members took about 0.1 s, and finding an owner 25 to 650 
 The slow case in planning is many different shares that total 1, or within a hair of it, and its time grows faster than their number: a million have taken 1.2 to 3.2 s, and four million 18 to 25 s.
 
 ## What's proved
-- No member waits longer than its gap, from any slot, including across the end of the cycle. The same holds for an admitted newcomer, and for a new gap from the slot of the change.
+**Gaps**
+- No member waits longer than its gap, from any slot, including across the end of the cycle. That includes newcomers. A changed gap counts from the slot of the change.
+- That stays true while members join, leave, change and move, so long as you give `change_gap` and `move` the current slot, from a count that keeps rising. The cycle can't check that you do.
+- A member's next turn never gets later, unless you move that member.
+
+**Slots**
 - No slot is promised to two members, and `owner` agrees with `turns` and repeats every `length` slots.
 - `spare` lists each slot that nobody owns once, and no others. The most frequent runs come first. Until someone leaves, changes or moves, there are at most 63, each with a longer period than the one before.
-- `spare_count` is the number of slots from 0 to `length - 1` for which `owner` gives none.
+- `spare_count` is the number of slots from 0 to `length - 1` that nobody owns.
 - `length` is the longest period of a present member, or the series' start if there is none. No call changes the series.
+
+**Planning**
 - `plan` finds a schedule whenever the shares total a half or less.
 - It reports `:gap_below_one` exactly when a gap is below 1, and names the first such member.
-- It reports `:overloaded` exactly when the gaps are valid and their shares total more than 1, with no rounding error. It reports `:not_found` only if the rounded shares total more than 1 on every doubling series.
-- No other doubling series would leave a larger share spare, and a planned cycle is no longer than the longest gap.
-- Of the series that leave as much spare, the one with the longest shortest period is used. It starts at an odd number, and each member's or newcomer's period is its gap rounded down to that series.
-- `plan` gives the same gaps in another order the same series and the same periods, or the same kind of refusal.
-- `plan_ready_for` refuses the named gap exactly when it's below 1. Otherwise it keeps `plan`'s promises, among the series that start at or below that gap, though the one about order is only tested. It also keeps the promise to newcomers above.
-- `admit` succeeds exactly when a spare run is frequent enough. It takes no slot from anyone, and changes nothing when it fails.
-- When `admit` finds no room, every turn in the cycle's series that's frequent enough has a slot that somebody owns. A turn outside the series may still be spare.
-- `leave` succeeds exactly when the member is present. Its slots become spare, and no other slot changes. A newcomer's number is one that has never been given.
-- `change_gap` gives the member its new gap rounded down to the series, and leaves everyone else just the slots that they had. The same period changes no turn or spare run, and a longer one keeps the next turn.
-- A member's next turn never gets later, through any run of served slots, changes, newcomers and other members leaving or moving.
-- `change_gap` is refused exactly as its table says, and asking again after the wait succeeds. A refused `leave`, `change_gap` or `move` changes nothing.
-- `move` gives the member just the slots of its new turn, returns the wait for the first of them, and leaves everyone else just the slots that they had. The length stays the same, and a move to the same offset changes nothing.
-- `move` is refused exactly as its table says, and asking again after the wait succeeds.
-- No member waits longer than its gap through any run of served slots, moves, changes, newcomers and leavers, so long as each call is given the current slot of a rising count. A move is only told to wait if the member would miss its deadline, which NOTES.md defines.
-- `plan` and `plan_ready_for` always end, and don't panic unless memory or the stack runs out. `owner`, `spare`, `spare_count`, `admit`, `leave`, `change_gap`, `move` and `wait_from` always end too, and don't panic unless memory runs out.
+- It reports `:overloaded` exactly when the gaps are valid and their shares total more than 1, with no rounding error. It reports `:not_found` only if no doubling series fits.
+- It uses the doubling series that leaves the largest share spare. A tie goes to the series that gives the most frequent member the longest period.
+- The series starts at an odd number, and each member's or newcomer's period is its gap rounded down to that series. A planned cycle is no longer than the longest gap.
+- Reordering the gaps doesn't change the series, anyone's period or the kind of refusal.
+- `plan_ready_for` refuses the named gap exactly when it's below 1. Otherwise it keeps `plan`'s promises, among the series that start at or below that gap, though the one about reordering is only tested.
+- Until someone leaves, changes or moves, a newcomer with at least that named gap gets in if all the shares, with its own, total a half or less.
 
-The proofs assume the claims of Stet's own libraries, such as its sort, its sorted map and its big integers. Filling that map, at 2^48 spare runs, counts as running out of memory. They take `Turn.has` and `Run.has`, one line each, as the meaning of a turn and a run. They don't say which offset a member gets, unless you choose it, or how much time or memory a call takes, except that the slow way of adding up shares is only used when their total is very close to 1. No promise rests on a check at run time, but a `Turn` or a `Run` that you build yourself is checked to be in range.
+**Joining, leaving, changing and moving**
+- Everyone else keeps just the slots that they had, and a refused call changes nothing.
+- `admit` succeeds exactly when some turn of the cycle's series is frequent enough and wholly spare. It never uses a turn outside the series.
+- `leave` succeeds exactly when the member is present. Its slots become spare, and its number is never given again.
+- `change_gap` gives the member its new gap rounded down to the series. The same period changes no turn or spare run, and a longer one keeps the next turn.
+- `move` gives the member just the slots of its new turn, and returns the wait for the first of them. The length stays the same, and a move to the same offset changes nothing.
+- `change_gap` and `move` are refused exactly as their tables say. After `:not_yet`, asking again right after the wait succeeds, if nothing else has changed.
+
+**No hangs or crashes**
+- `plan` and `plan_ready_for` always end, and don't panic unless memory or the stack runs out.
+- `owner`, `spare`, `spare_count`, `admit`, `leave`, `change_gap`, `move` and `wait_from` always end, and don't panic unless memory runs out.
+
+The proofs don't say which offset a member gets, unless you choose it. Nor do they limit time or memory, except that planning only adds up shares the slow way when their total is very close to 1.
+
+They assume the claims of Stet's own libraries, such as its sort, its sorted map and its big integers. Filling that map, at 2^48 spare runs, counts as running out of memory. They take `Turn.has` and `Run.has`, one line each, as the meaning of a turn and a run. No promise rests on a check at run time, but a `Turn` or a `Run` that you build yourself is checked to be in range.
 
 ## What's only tested
 The errors' messages, the demo, which offset a member gets when several would do, and that neighboring spare turns of the shortest period are listed as one run. test/scale.stet plans, replaces, changes and moves members by the million, and prints its times, but sets no limit on them.
