@@ -46,3 +46,10 @@ fn main() {
 }
 END
 expect_last_line every_call '2 1 1 [8, 3, 5, 13]'
+
+# If a program with every call needs none of the package's proofs, nor does one with fewer calls.
+# A `proved require` on a `pub fn` brings them in, so such a function has to be `internal`.
+grep -q '^claims: [0-9]*, not proved here' "$projects/every_call.log" || {
+  echo "every_call: its release proved the package's claims again"
+  exit 1
+}
