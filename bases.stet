@@ -48,7 +48,7 @@ pub spec fn is_chosen(base: Int, gaps: [Int], ready_gap: Int) -> Bool {
 }
 
 // Returns the odd, ready base that leaves the largest share spare, or none if no ready base fits.
-pub fn choose(gaps: [Int], ready_gap: Int) -> Int? {
+internal fn choose(gaps: [Int], ready_gap: Int) -> Int? {
   require ready_gap >= 1
   proved require demand.are_valid(gaps)
 
@@ -310,7 +310,8 @@ proof fn doubled_base_doubles_load(base: Int, gaps: [Int]) {
 }
 
 proof fn beats_lower_bases(best: Trial, shortest: Int, gaps: [Int], ready_gap: Int, base: Int) {
-  require 1 <= base <= shortest, every gap in gaps { shortest <= gap <= Int.max_value() }
+  require 1 <= base <= shortest <= Int.max_value()
+  require every gap in gaps { shortest <= gap <= Int.max_value() }
   require start_of(base) <= ready_gap, beats_range(best, gaps, ready_gap, shortest / 2, shortest)
   decreases shortest - base
 

@@ -484,6 +484,8 @@ proof fn spare_turn_fits_length(cycle: Cycle, spare: Turn) {
 
 // Going through slots 0 to `length - 1` again and again gives the same owners as counting on.
 pub proof fn repeats(cycle: Cycle, slot: Int) {
+  require Int.min_value() <= slot <= Int.max_value()
+
   claim cycle.owner(slot) == cycle.owner(slot.floor_mod(cycle.length))
 
   turns_repeat(cycle, slot)
@@ -512,6 +514,7 @@ pub proof fn is_offered_or_taken(cycle: Cycle, turn: Turn) {
 }
 
 pub proof fn deadline_starts(cycle: Cycle, member: Int, gap: Int, now: Int) {
+  require 0 <= member < cycle.turns.size
   require cycle.has_joined_with(member, gap), Int.min_value() <= now <= Int.max_value()
 
   claim cycle.turn_of(member) is some(turn)
@@ -523,6 +526,7 @@ pub proof fn deadline_starts(cycle: Cycle, member: Int, gap: Int, now: Int) {
 }
 
 pub proof fn deadline_follows(cycle: Cycle, member: Int, gap: Int, now: Int, due: Int) {
+  require 0 <= member < cycle.turns.size
   require cycle.has_deadline(member, gap, now, due), now < Int.max_value()
 
   claim cycle.has_deadline(

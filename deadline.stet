@@ -7,7 +7,7 @@ import ./turn as turn_rules { Turn }
 pub data Deadline { gap: Int, since: Int, max_wait: Int }
 
 // The deadline of a member that has always had this turn.
-pub fn Deadline.new(turn: Turn, gap: Int) -> Deadline {
+internal fn Deadline.new(turn: Turn, gap: Int) -> Deadline {
   proved require turn.period <= gap
 
   claim result.is_new(turn, gap) and result.is_met_by(turn)
@@ -17,7 +17,7 @@ pub fn Deadline.new(turn: Turn, gap: Int) -> Deadline {
 }
 
 // Returns how many slots after `slot` the member has to be served by.
-pub fn Deadline.max_wait_from(self, turn: Turn, slot: Int) -> Int {
+internal fn Deadline.max_wait_from(self, turn: Turn, slot: Int) -> Int {
   proved require @is_met_by(turn)
 
   claim turn.wait_from(slot) <= result < @gap

@@ -29,7 +29,7 @@ pub spec fn is_half_or_less(gaps: [Int]) -> Bool {
   2 * slots_needed(gaps, common_span(gaps)) <= common_span(gaps)
 }
 
-pub fn is_overloaded(gaps: [Int]) -> Bool {
+internal fn is_overloaded(gaps: [Int]) -> Bool {
   proved require are_valid(gaps)
 
   claim result == exceeds_all_slots(gaps)

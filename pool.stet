@@ -65,7 +65,7 @@ pub fn Pool.deal(edit self, gap: Int) -> Turn? {
 }
 
 // Returns the spare turn that a wanted one is part of, or none if any of its slots has been dealt.
-pub fn Pool.spare_around(self, wanted: Turn) -> Turn? {
+internal fn Pool.spare_around(self, wanted: Turn) -> Turn? {
   proved require is_in_series(@base, wanted.period)
 
   claim if result is some(spare) {
@@ -90,7 +90,7 @@ pub fn Pool.spare_around(self, wanted: Turn) -> Turn? {
 }
 
 // Removes a wanted turn, by splitting the spare turn that it's part of.
-pub fn Pool.deal_from(edit self, spare: Turn, wanted: Turn) {
+internal fn Pool.deal_from(edit self, spare: Turn, wanted: Turn) {
   proved require is_in_series(@base, wanted.period)
   proved require @holds(spare), spare.period <= wanted.period, spare.has(wanted.offset)
 
@@ -105,7 +105,7 @@ pub fn Pool.deal_from(edit self, spare: Turn, wanted: Turn) {
 }
 
 // Takes back a turn that was dealt.
-pub fn Pool.release(edit self, turn: Turn) {
+internal fn Pool.release(edit self, turn: Turn) {
   proved require @has_dealt(turn)
 
   claim @base == old @base
@@ -120,7 +120,7 @@ pub fn Pool.release(edit self, turn: Turn) {
 
 // Swaps a dealt turn for one whose period is the rounded gap, and which comes no later from `slot`.
 // Returns none if no such turn can be made of the spare slots and its own.
-pub fn Pool.exchange(edit self, turn: Turn, gap: Int, slot: Int) -> Turn? {
+internal fn Pool.exchange(edit self, turn: Turn, gap: Int, slot: Int) -> Turn? {
   proved require @has_dealt(turn)
 
   claim @base == old @base

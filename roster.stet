@@ -21,7 +21,7 @@ pub fn Roster.new(capacity: Size) -> Roster {
   Roster { member_by_turn, headcount_by_period: Map() }
 }
 
-pub fn Roster.add(edit self, turn: Turn, member: Size) {
+internal fn Roster.add(edit self, turn: Turn, member: Size) {
   proved require @member_with(turn) is none
 
   claim @member_with(turn) == member
@@ -33,7 +33,7 @@ pub fn Roster.add(edit self, turn: Turn, member: Size) {
   @headcount_by_period.increment(turn.period)
 }
 
-pub fn Roster.remove(edit self, turn: Turn) {
+internal fn Roster.remove(edit self, turn: Turn) {
   proved require @member_with(turn) is not none
 
   claim @member_with(turn) is none

@@ -102,6 +102,7 @@ pub proof fn has_both_or_neither(base: Int, turn: Turn, half: Turn) {
 pub proof fn whole_comes_no_later(base: Int, whole: Turn, part: Turn, slot: Int) {
   require base >= 1, is_in_series(base, whole.period), is_in_series(base, part.period)
   require whole.period <= part.period, whole.has(part.offset)
+  require Int.min_value() <= slot <= Int.max_value()
 
   claim whole.wait_from(slot) <= part.wait_from(slot)
 
@@ -111,6 +112,7 @@ pub proof fn whole_comes_no_later(base: Int, whole: Turn, part: Turn, slot: Int)
 
 pub proof fn wait_is_least(turn: Turn, slot: Int, ahead: Int) {
   require ahead >= 0, (slot + ahead).floor_mod(turn.period) == turn.offset
+  require Int.min_value() <= slot <= Int.max_value()
 
   claim turn.wait_from(slot) <= ahead
 }

@@ -34,7 +34,7 @@ pub fn TurnSet.has(self, turn: Turn) -> Bool {
 }
 
 // Adds a turn as a run of its own.
-pub fn TurnSet.add(edit self, turn: Turn) {
+internal fn TurnSet.add(edit self, turn: Turn) {
   proved require not @holds(turn)
 
   claim has_one_more(self, old self, turn)
@@ -46,7 +46,7 @@ pub fn TurnSet.add(edit self, turn: Turn) {
 }
 
 // Adds a turn, and makes one run of it and any that it touches.
-pub fn TurnSet.add_and_join(edit self, turn: Turn) {
+internal fn TurnSet.add_and_join(edit self, turn: Turn) {
   proved require not @holds(turn)
 
   claim has_one_more(self, old self, turn)
@@ -57,7 +57,7 @@ pub fn TurnSet.add_and_join(edit self, turn: Turn) {
   @put(Run { offset, count: end - offset, period: turn.period })
 }
 
-pub fn TurnSet.remove(edit self, turn: Turn) {
+internal fn TurnSet.remove(edit self, turn: Turn) {
   proved require @holds(turn)
 
   claim has_one_more(old self, self, turn)
@@ -257,6 +257,8 @@ pub proof fn has_its_slots(set: TurnSet, turn: Turn) {
 }
 
 pub proof fn has_no_other_slots(set: TurnSet, slot: Int) {
+  require Int.min_value() <= slot <= Int.max_value()
+
   claim set.copies_of(slot) == 0 or any turn: Turn { set.holds(turn) and turn.has(slot) }
 
   if set.by_start.entries().first_where(entry => entry.value.has(slot)) is some(entry) {
@@ -267,6 +269,7 @@ pub proof fn has_no_other_slots(set: TurnSet, slot: Int) {
 
 pub proof fn counts_both(set: TurnSet, a: Turn, b: Turn, slot: Int) {
   require set.holds(a), set.holds(b), a.period != b.period
+  require Int.min_value() <= slot <= Int.max_value()
 
   claim if a.has(slot) and b.has(slot) { set.copies_of(slot) >= 2 }
 }

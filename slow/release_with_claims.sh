@@ -7,10 +7,14 @@ set -eu
 # Inside the package, the prover infers that a lemma's arguments fit in code's types. A caller's
 # release may not, so each lemma that it can reach has to say so in a `require`.
 stet prove --thorough -v > "$projects/proofs.log" 2>&1 || { cat "$projects/proofs.log"; exit 1; }
-if grep ': proved, for values that code can hold' "$projects/proofs.log" | grep -v '^proved.stet'; then
-  echo "these lemmas need a require that bounds their arguments"
-  exit 1
-fi
+grep ': proved, for values that code can hold' "$projects/proofs.log" | while IFS=: read -r file line _; do
+  lemma=$(head -n "$line" "$file" | sed -n 's/.*proof fn \([a-z_]*\).*/\1/p' | tail -n 1)
+  case $file:$lemma in
+    proved.stet:* | bases.stet:chosen_in_any_order) ;;  # No caller reaches these.
+    run.stet:runs_add_up) ;;  # It bounds its length, and is only listed for the slots below that.
+    *) echo "$file:$line: $lemma needs a require that bounds its arguments"; exit 1 ;;
+  esac
+done
 
 # The program plans 4, 8, makes one call in a function that has a claim, and prints the length.
 check_claim() {
@@ -39,3 +43,4 @@ check_claim move '_ = cycle.move(number, 1, 0)' 'cycle.length == old cycle.lengt
 check_claim admit '_ = cycle.admit(max(number, 32))' 'cycle.length >= old cycle.length' 32
 check_claim spare 'if cycle.spare_count() > number { _ = cycle.admit(32) }' \
   'cycle.spare_count() <= cycle.length' 32
+check_claim plan 'cycle = turns.plan([number])' 'if succeeds { cycle.turns.size == 1 }' 1
