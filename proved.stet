@@ -170,10 +170,11 @@ pub type Fault = missed_deadline | needless_wait
 
 // Runs a cycle from slot `start`, and keeps a member's deadline by hand, from the gaps that it asks
 // for and the slots that it's served. However it and the others move or change, it never misses
-// that deadline, and a move is only told to wait if it would have.
+// that deadline, and a move is only told to wait if it would have. Each event comes with a slot. If
+// that's below the latest change's or move's, it's given by mistake, in place of the current one.
 pub fn moves_keep_the_gap(
   edit cycle: Cycle,
-  events: [Event],
+  events: [(Event, Int)],
   member: Size,
   first_gap: Int,
   start: Int,
@@ -183,12 +184,13 @@ pub fn moves_keep_the_gap(
   claim result is none
 
   first = cycle.turn_of(member) else never
-  var now = start, gap = first_gap
+  var now = start, gap = first_gap, latest = Int.min_value()
   var due = i128(start) + first.wait_from(start) - first.period + gap
   proof cycles.deadline_starts(cycle, member, gap, now)
-  for at, event in events {
+  for at, (event, stale) in events {
     invariant cycle.has_deadline(member, gap, now, due) and now <= start + at
 
+    slot = if stale < latest { stale } else { now }
     match event {
       :serve => {
         proof cycles.deadline_follows(cycle, member, gap, now, due)
@@ -201,18 +203,24 @@ pub fn moves_keep_the_gap(
         cycle.leave(leaver) catch _ { continue }
       }
       :change((changer, new_gap)) => {
-        cycle.change_gap(changer, new_gap, now) catch _ { continue }
+        cycle.change_gap(changer, new_gap, slot) catch _ { continue }
+        latest = slot
         if changer == member {
           gap = new_gap
           due = min(due, i128(now) + gap - 1)
         }
       }
-      :move((mover, offset)) => _ = cycle.move(mover, offset, now) catch e {
-        if mover == member and e is :not_yet(_) and cycle.turn_of(member) is some(turn) {
-          if i128(now) + Turn { ..turn, offset }.wait_from(now) <= due { return :needless_wait }
+      :move((mover, offset)) => {
+        before = cycle.turn_of(mover)
+        _ = cycle.move(mover, offset, slot) catch e {
+          if mover == member and e is :not_yet(_) and before is some(turn) {
+            if i128(now) + Turn { ..turn, offset }.wait_from(now) <= due { return :needless_wait }
+          }
+
+          continue
         }
 
-        continue
+        if before?.offset != offset { latest = slot }
       }
     }
   }
