@@ -14,6 +14,8 @@
 8. A newcomer gets in exactly when some turn of the cycle's series, with a period at most its gap, is wholly spare.
 9. No refusal changes anything.
 10. A cycle's series never changes, and no member's number is given twice.
+11. A change or a move is refused if its slot is below that of the cycle's latest successful change or move, whichever member that was for.
+12. A program that imports the package can be released, whichever calls it uses.
 
 ## Other rules
 - With no members, the plan is a cycle of one spare slot, whatever gap it has to be ready for.
@@ -25,4 +27,3 @@
 - A move is only "not yet" if nothing else refuses it, and the member would miss its deadline. That goes by the gap that it asked for, which may be longer than its period.
 - A member's deadline is its gap after the slot where it was last served. A move leaves the deadline where it was, and a change of gap can only bring it forward.
 - The cycle isn't told when a member joins, so a move takes a new member to have been served one period before its first turn.
-- If a move's slot is before that of the member's last move or change, its deadline isn't known, so the move can't make its next turn later.

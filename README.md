@@ -88,16 +88,24 @@ fn main() {
 }
 ```
 
-A member's *next turn* is its first at or after the slot that you give, and a change never makes it later. The same period changes no turn, though the new gap then limits a move. A longer one always succeeds, and the next turn stays where it was. A shorter one needs a turn whose slots are all spare or the member's own, and which comes no later.
+A member's *next turn* is its first at or after the slot that you give, and a change never makes it later. The same period changes no turn, though the new gap then limits a move. A longer one always finds room, and the next turn stays where it was. A shorter one needs a turn whose slots are all spare or the member's own, and which comes no later.
 
-| `change_gap` fails with | When |
+| `change_gap` fails with the first of | When |
 |-|-|
-| `:no_such_member` | The number has left, or was never given. This is reported first. |
+| `:no_such_member` | The number has left, or was never given. |
 | `:gap_below_one` | The gap is 0 or negative. |
+| `:slot_went_back` | The slot is below that of the cycle's latest change or move. |
 | `:no_room` | There's no such turn, or the gap is below the series' start. |
 | `:not_yet(wait)` | There are such turns, but they all come too late. Serve `wait` more slots, which goes just past the member's next turn. Asking again then succeeds, if nothing else has changed. |
 
-No refusal changes anything. Keep counting slots as you were across a change, even if the length changes.
+No refusal changes anything.
+
+### Counting slots
+The cycle tells when a member was last served from the slots that you give to `change_gap` and `move`. **Give both calls a count that keeps rising,** even if you never move anyone. Don't reduce it by the length, and keep counting as you were when the length changes.
+
+The cycle remembers the slot of its latest successful change or move, whichever member that was for, and refuses a lower one as `:slot_went_back`. An equal slot is fine, and the first change or move may have any slot. A change to the same gap is remembered, but a move to the offset that the member already has isn't.
+
+**A wrong slot that isn't below the remembered one can't be noticed,** and can make a member wait longer than its gap. If you give slot 1 again at slot 9, a whole lap of 8 looks like no time at all. A slot that's too high is remembered like any other, so changes and moves are then refused until your count reaches it.
 
 ### Room for newcomers
 A cycle's series never changes. A newcomer gets in exactly when some turn of that series, with a period at most its gap, is wholly spare. So there are two ways to have plenty spare and no room:
@@ -123,12 +131,13 @@ fn main() {
 }
 ```
 
-The member keeps its number and its period. Its old slots are spare at once, and join up as a leaver's do. The length and the series stay the same. Moving to the offset that it already has succeeds and changes nothing.
+The member keeps its number and its period. Its old slots are spare at once, and join up as a leaver's do. The length and the series stay the same. Moving to the offset that it already has changes nothing, and succeeds unless the slot went back.
 
 | `move` fails with the first of | When |
 |-|-|
 | `:no_such_member` | The number has left, or was never given. |
 | `:out_of_range` | The offset is below 0, or isn't below the member's period. |
+| `:slot_went_back` | The slot is below that of the cycle's latest change or move. |
 | `:taken` | Another member owns a slot of the new turn. |
 | `:not_yet(wait)` | The new turn would first come after the member's deadline. Serve `wait` more slots, which goes just past the member's next turn. Asking again then succeeds, if nothing else has changed. |
 
@@ -137,8 +146,6 @@ A member's *deadline* is the slot where it was last served, plus its gap. One th
 In two cases the deadline is earlier than you might expect, so a move may be told to wait though it would keep the gap:
 - A member that hasn't been served yet counts as served one period before its first turn. So on a new `plan([4])`, a move to offset 3 at slot 0 has to wait.
 - A change of gap can bring the deadline forward, but never puts it back. A longer gap only helps a move once the member has been served again.
-
-The cycle tells when a member was last served from the slots that you give to `move` and `change_gap`. **If you move members, give both calls a count that keeps rising,** and don't reduce it by the length. Otherwise a whole lap can look like no time at all, and a move could overrun a gap.
 
 ## Size and speed
 A cycle never lists its slots, so gaps can be as long as an Int allows. It stores its members' turns and deadlines and its spare runs, and keeps an empty item in `turns` and an unused deadline for each member that has left.
@@ -150,7 +157,7 @@ The slow case in planning is many different shares that total 1, or within a hai
 ## What's proved
 **Gaps**
 - No member waits longer than its gap, from any slot, including across the end of the cycle. That includes newcomers. A changed gap counts from the slot of the change.
-- That stays true while members join, leave, change and move, so long as you give `change_gap` and `move` the current slot, from a count that keeps rising. The cycle can't check that you do.
+- That stays true while members join, leave, change and move, so long as you give `change_gap` and `move` the current slot, from a count that keeps rising. A slot below the remembered one is refused and does no harm. The cycle can't notice any other wrong slot.
 - A member's next turn never gets later, unless you move that member.
 
 **Slots**
@@ -175,6 +182,7 @@ The slow case in planning is many different shares that total 1, or within a hai
 - `leave` succeeds exactly when the member is present. Its slots become spare, and its number is never given again.
 - `change_gap` gives the member its new gap rounded down to the series. The same period changes no turn or spare run, and a longer one keeps the next turn.
 - `move` gives the member just the slots of its new turn, and returns the wait for the first of them. The length stays the same, and a move to the same offset changes nothing.
+- The remembered slot is that of the latest successful change, or move to another offset. A new plan accepts any slot.
 - `change_gap` and `move` are refused exactly as their tables say. After `:not_yet`, asking again right after the wait succeeds, if nothing else has changed.
 
 **No hangs or crashes**
@@ -188,4 +196,4 @@ They assume the claims of Stet's own libraries, such as its sort, its sorted map
 ## What's only tested
 The errors' messages, the demo, which offset a member gets when several would do, and that neighboring spare turns of the shortest period are listed as one run. test/scale.stet plans, replaces, changes and moves members by the million, and prints its times, but sets no limit on them.
 
-As a second check on what's proved, tests/model.tests compares the package with a slow planner that writes out a table for every base. For gaps up to 16, they have to agree on the refusals, each member's period, how much is spare, and which newcomers get in. tests/running.tests runs random joins, leaves, changes and moves beside a table of every slot, and checks that nobody misses a deadline as the slots are served.
+As a second check on what's proved, tests/model.tests compares the package with a slow planner that writes out a table for every base. For gaps up to 16, they have to agree on the refusals, each member's period, how much is spare, and which newcomers get in. tests/running.tests runs random joins, leaves, changes and moves, some with slots that went back, beside a table of every slot, and checks that nobody misses a deadline as the slots are served.

@@ -19,6 +19,8 @@ pub type Cycle {
   pub readonly length: Period,
   // By member, like `turns`. A leaver's is never read again.
   deadlines: List<Deadline>,
+  // The slot of the latest change or move. Until there's been one, it's the lowest that there is.
+  latest_slot: Int = Int.min_value(),
   roster: Roster,
   pool: Pool,
 }
@@ -38,6 +40,7 @@ pub type Cycle {
   claim @deadlines.size == @turns.size and every member, held in @turns {
     if held is some(turn) { @deadlines[member].is_met_by(turn) }
   }
+  claim every kept in @deadlines { kept.since <= @latest_slot }
 
   // The length is the longest period of a present member, or the series' start if there is none.
   claim @length == @pool.base
@@ -73,6 +76,8 @@ pub type ChangeError =
   // The number has left, or was never given.
   | no_such_member
   | gap_below_one
+  // The slot is below that of the cycle's latest change or move.
+  | slot_went_back
   // No turn of the new period is made of just spare slots and the member's own.
   | no_room
   // There are such turns, but they all come after the member's next. Wait this many slots, which
@@ -84,6 +89,7 @@ ChangeError is Shown {
     match self {
       :no_such_member => LeaveError.no_such_member.text()
       :gap_below_one => AdmitError.gap_below_one.text()
+      :slot_went_back => "slot went back"
       :no_room => "no room for a turn that frequent in this cycle's series"
       :not_yet(wait) => "not yet, wait {wait.with_noun("slot", "slots")} and ask again"
     }
@@ -96,6 +102,8 @@ pub type MoveError =
   | no_such_member
   // The offset is below 0, or isn't below the member's period.
   | out_of_range
+  // The slot is below that of the cycle's latest change or move.
+  | slot_went_back
   // Another member owns a slot of the new turn.
   | taken
   // The member would wait longer than its gap. Wait this many slots, which goes just past its next
@@ -107,6 +115,7 @@ MoveError is Shown {
     match self {
       :no_such_member => LeaveError.no_such_member.text()
       :out_of_range => "out of range"
+      :slot_went_back => ChangeError.slot_went_back.text()
       :taken => "taken"
       :not_yet(wait) => ChangeError.not_yet(wait).text()
     }
@@ -119,6 +128,7 @@ pub fn empty(base: Int, capacity: Size = 0) -> Cycle {
 
   claim result.turns.is_empty() and result.length == base
   claim result.base() == base and result.room() == base * lane_weight and result.is_packed()
+  claim result.remembered_slot() == Int.min_value()
 
   var turns = List<Turn?>(), deadlines = List<Deadline>()
   turns.reserve(capacity)
@@ -215,7 +225,7 @@ pub fn Cycle.admit(edit self, gap: Int) -> Size fails AdmitError {
 
   claim if succeeds { @length == max(old @length, rounded(@base(), gap)) }
   claim if succeeds { @room() == (old self).room() - weight(@base(), gap) }
-  claim @base() == (old self).base()
+  claim @base() == (old self).base() and @latest_slot == old @latest_slot
   claim terminates
   claim never panics except [sorted.SortedMap.count_one_more]
 
@@ -237,7 +247,7 @@ pub fn Cycle.leave(edit self, member: Int) fails LeaveError {
   claim fails == ((old self).turn_of(member) is none)
   claim if fails { identical(self, old self) }
   claim if succeeds { @turns == (old @turns).with_item_at(member, none) }
-  claim @base() == (old self).base()
+  claim @base() == (old self).base() and @latest_slot == old @latest_slot
   claim terminates
   claim never panics except [sorted.SortedMap.count_one_more]
 
@@ -249,16 +259,19 @@ pub fn Cycle.leave(edit self, member: Int) fails LeaveError {
 }
 
 // Gives a member a turn whose period is the new gap, rounded down to the series. `slot` is the
-// first that hasn't been served yet. The member's next turn from there never gets later, and only
-// gets earlier if its period gets shorter. Nobody else's turn moves.
+// first that hasn't been served yet, and can't be below that of the latest change or move. The
+// member's next turn from there never gets later, and only gets earlier if its period gets shorter.
+// Nobody else's turn moves.
 pub fn Cycle.change_gap(edit self, member: Int, gap: Int, slot: Int) fails ChangeError {
   spec before = (old self).turn_of(member)
 
   claim (fails :no_such_member) == (before is none)
   claim (fails :gap_below_one) == (before is not none and gap < 1)
-  claim if before is some(turn) and gap >= turn.period { succeeds }
+  claim (fails :slot_went_back) == (before is not none and gap >= 1 and slot < old @latest_slot)
+  claim if succeeds { @latest_slot == slot }
+  claim if before is some(turn) and gap >= turn.period and slot >= old @latest_slot { succeeds }
   claim if before is some(turn) and turn.period <= gap < 2 * turn.period {
-    identical(self, Cycle { ..old self, deadlines: @deadlines })
+    identical(self, Cycle { ..old self, deadlines: @deadlines, latest_slot: @latest_slot })
   }
 
   claim if fails :no_room {
@@ -296,6 +309,7 @@ pub fn Cycle.change_gap(edit self, member: Int, gap: Int, slot: Int) fails Chang
 
   turn = @turn_of(member) else fail :no_such_member
   if gap < 1 { fail :gap_below_one }
+  if slot < @latest_slot { fail :slot_went_back }
   changed = @pool.exchange(turn, gap, slot) else {
     proof choices_are_offers(self, member, turn, gap)
     proof spare_turn_gives_a_choice(self, member, gap)
@@ -306,6 +320,7 @@ pub fn Cycle.change_gap(edit self, member: Int, gap: Int, slot: Int) fails Chang
   // If a longer gap put the deadline back, changes and moves together could starve a member.
   max_wait = min(@deadlines[member].max_wait_from(turn, slot), gap - 1)
   @deadlines[member] = Deadline { gap, since: slot, max_wait }
+  @latest_slot = slot
   if changed == turn { return }
   prove changed.has(changed.offset) and @pool.copies_of(changed.offset) >= 0
   prove turn.has(changed.offset) or not is_taken(@turns, changed.offset)
@@ -317,15 +332,17 @@ pub fn Cycle.change_gap(edit self, member: Int, gap: Int, slot: Int) fails Chang
 }
 
 // Gives a member the turn with this offset and the same period, and returns how many slots after
-// `slot` that turn first comes. `slot` is the first that hasn't been served yet. It's compared with
-// those of earlier moves and changes, so it mustn't be reduced by the length. The member never has
-// to wait longer than its gap, and nobody else's turn moves.
+// `slot` that turn first comes. `slot` is the first that hasn't been served yet. It can't be below
+// that of the latest change or move, and mustn't be reduced by the length. The member never has to
+// wait longer than its gap, and nobody else's turn moves.
 pub fn Cycle.move(edit self, member: Int, offset: Int, slot: Int) -> Int fails MoveError {
   spec before = (old self).turn_of(member)
 
   claim (fails :no_such_member) == (before is none)
   claim (fails :out_of_range) == (before is some(turn) and not (0 <= offset < turn.period))
-  claim if before is some(turn) and 0 <= offset < turn.period {
+  claim (fails :slot_went_back)
+    == (before is some(turn) and 0 <= offset < turn.period and slot < old @latest_slot)
+  claim if before is some(turn) and 0 <= offset < turn.period and slot >= old @latest_slot {
     wanted = Turn { ..turn, offset }
     is_open = (old self).is_open_to(member, wanted)
     is_in_time = wanted.wait_from(slot) <= (old self).max_wait_of(member, slot)
@@ -342,7 +359,7 @@ pub fn Cycle.move(edit self, member: Int, offset: Int, slot: Int) -> Int fails M
   claim if succeeds and before?.offset != offset {
     max_wait = (old self).max_wait_of(member, slot)
     kept = Deadline { ..(old @deadlines)[member], since: slot, max_wait }
-    @deadlines == (old @deadlines).with_item_at(member, kept)
+    @deadlines == (old @deadlines).with_item_at(member, kept) and @latest_slot == slot
   }
 
   claim @length == old @length and @base() == (old self).base()
@@ -351,6 +368,7 @@ pub fn Cycle.move(edit self, member: Int, offset: Int, slot: Int) -> Int fails M
 
   turn = @turn_of(member) else fail :no_such_member
   if offset < 0 or offset >= turn.period { fail :out_of_range }
+  if slot < @latest_slot { fail :slot_went_back }
   moved = Turn { ..turn, offset }
   wait = moved.wait_from(slot)
   if moved == turn { return wait }
@@ -364,6 +382,7 @@ pub fn Cycle.move(edit self, member: Int, offset: Int, slot: Int) -> Int fails M
   @pool.release(turn)
   @turns[member] = moved
   @deadlines[member] = Deadline { ..@deadlines[member], since: slot, max_wait }
+  @latest_slot = slot
   @roster.remove(turn)
   @roster.add(moved, member)
   wait
@@ -383,6 +402,9 @@ spec fn has_one_owner_at_most(turns: [Turn?], slot: Int) -> Bool {
 
 // Every period is this base times a power of two.
 pub spec fn Cycle.base(self) -> Int { @pool.base }
+
+// A change or a move is refused at any slot below this.
+pub spec fn Cycle.remembered_slot(self) -> Int { @latest_slot }
 
 // The weight of all the spare slots.
 pub spec fn Cycle.room(self) -> Int { @pool.room() }
@@ -418,6 +440,8 @@ pub spec fn Cycle.has_deadline(self, member: Int, gap: Int, now: Int, due: Int) 
 
 // How many slots after `slot` a present member has to be served by.
 pub spec fn Cycle.max_wait_of(self, member: Int, slot: Int) -> Int {
+  require slot >= @remembered_slot()
+
   turn = @turn_of(member) else return 0
   @deadlines[member].max_wait_from(turn, slot)
 }

@@ -18,12 +18,9 @@ internal fn Deadline.new(turn: Turn, gap: Int) -> Deadline {
 
 // Returns how many slots after `slot` the member has to be served by.
 internal fn Deadline.max_wait_from(self, turn: Turn, slot: Int) -> Int {
-  proved require @is_met_by(turn)
+  proved require @is_met_by(turn), slot >= @since
 
   claim turn.wait_from(slot) <= result < @gap
-
-  // The caller's count has gone back, so there's no telling how long the member has waited.
-  if slot < @since { return turn.wait_from(slot) }
 
   passed = i128(slot) - @since
   has_been_served = passed > turn.wait_from(@since)

@@ -10,11 +10,6 @@ test "a deadline from an earlier turn stands until the member is served" {
   expect [10, 11, 12, 13].map(slot => deadline.max_wait_from(turn, slot)) == [3, 2, 1, 5]
 }
 
-test "there's no time to spare at a slot before the turn was set" {
-  turn = Turn { offset: 0, period: 4 }
-  expect Deadline { gap: 6, since: 10, max_wait: 3 }.max_wait_from(turn, 9) == 3
-}
-
 test "the longest gap has a deadline at the first and last slots" {
   top = Int.max_value()
   turn = Turn { offset: top - 1, period: top }

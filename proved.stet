@@ -189,6 +189,7 @@ pub fn moves_keep_the_gap(
   proof cycles.deadline_starts(cycle, member, gap, now)
   for at, (event, stale) in events {
     invariant cycle.has_deadline(member, gap, now, due) and now <= start + at
+    invariant latest <= cycle.remembered_slot()
 
     slot = if stale < latest { stale } else { now }
     match event {
@@ -229,9 +230,9 @@ pub fn moves_keep_the_gap(
 }
 
 // A member that's told "not yet" gets its change if it asks again after the wait. A slot a whole
-// number of cycles away will do as well, since the sum may not fit in an Int.
+// number of cycles away will do as well, so long as it hasn't gone back.
 pub fn waiting_is_enough(edit cycle: Cycle, member: Int, gap: Int, slot: Int, later: Int) {
-  claim succeeds
+  claim if later >= slot or later >= (old cycle).remembered_slot() { succeeds }
 
   cycle.change_gap(member, gap, slot) catch e {
     if e is :not_yet(wait) and (i128(slot) + wait - later) % cycle.length == 0 {
@@ -249,7 +250,7 @@ pub fn waiting_is_enough_to_move(
   slot: Int,
   later: Int,
 ) {
-  claim succeeds
+  claim if later >= slot or later >= (old cycle).remembered_slot() { succeeds }
 
   _ = cycle.move(member, offset, slot) catch e {
     if e is :not_yet(wait) and (i128(slot) + wait - later) % cycle.length == 0 {

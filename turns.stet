@@ -68,6 +68,7 @@ pub fn plan(gaps: [Int]) -> Cycle fails PlanError uses nothing {
 
   claim if succeeds { bases.is_chosen(result.base(), gaps, Int.max_value()) }
   claim if succeeds { result.turns.size == gaps.size and result.is_packed() }
+  claim if succeeds { result.remembered_slot() == Int.min_value() }
   claim if succeeds {
     every member, gap in gaps {
       result.turns[member] is some(turn) and turn.period == rounded(result.base(), gap) <= gap
@@ -113,6 +114,7 @@ pub fn plan_ready_for(gaps: [Int], ready_gap: Int) -> Cycle fails PlanError | Re
   }
 
   claim if succeeds { result.turns.size == gaps.size and result.is_packed() }
+  claim if succeeds { result.remembered_slot() == Int.min_value() }
   claim if succeeds {
     every member, gap in gaps {
       result.turns[member] is some(turn) and turn.period == rounded(result.base(), gap) <= gap

@@ -59,12 +59,14 @@ fn check_changes(edit rng: random.Rng) {
   }
 
   start = Clock.monotonic()
-  var waits = 0
+  var waits = 0, now = 0
   for member in shuffled(0, edit rng) {
     turn = cycle.turn_of(member) else continue
-    cycle.change_gap(member, gap / 2, turn.offset) catch :not_yet(wait) {
+    now += turn.wait_from(now)
+    cycle.change_gap(member, gap / 2, now) catch :not_yet(wait) {
       waits += 1
-      cycle.change_gap(member, gap / 2, turn.offset + wait)
+      now += wait
+      cycle.change_gap(member, gap / 2, now)
     }
   }
 

@@ -76,6 +76,7 @@ test "a gap can go from 1 to the longest and back, at any slot" (slot: Int) {
 test "each refusal of a change says what went wrong" {
   expect "{ChangeError.no_such_member}" == "no such member"
   expect "{ChangeError.gap_below_one}" == "a gap has to be at least 1"
+  expect "{ChangeError.slot_went_back}" == "slot went back"
   expect "{ChangeError.no_room}" == "no room for a turn that frequent in this cycle's series"
   expect "{ChangeError.not_yet(2)}" == "not yet, wait 2 slots and ask again"
 }

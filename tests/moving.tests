@@ -121,6 +121,7 @@ test "a longer gap doesn't let a move put off the turn that was already due" {
 test "each refusal of a move says what went wrong" {
   expect "{MoveError.no_such_member}" == "no such member"
   expect "{MoveError.out_of_range}" == "out of range"
+  expect "{MoveError.slot_went_back}" == "slot went back"
   expect "{MoveError.taken}" == "taken"
   expect "{MoveError.not_yet(1)}" == "not yet, wait 1 slot and ask again"
 }

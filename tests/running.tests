@@ -4,7 +4,7 @@ import random
 import turns { Cycle, Turn, plan }
 
 // The table is as long as the longest period that these tests ask for.
-type Model { start: Int, owners: List<Int?>, turns: List<Turn?> }
+type Model { start: Int, owners: List<Int?>, turns: List<Turn?>, latest_slot: Int? = none }
 
 fn Model.period_for(self, gap: Int) -> Int? {
   [1, 2, 4, 8, 16].map(factor => @start * factor).filter(period => period <= gap).max()
@@ -21,6 +21,8 @@ fn Model.choices(self, member: Int, gap: Int) -> List<Turn> {
 }
 
 fn Model.turn_of(self, member: Int) -> Turn? { try @turns.get(member) }
+
+fn Model.went_back(self, slot: Int) -> Bool { @latest_slot is some(latest) and slot < latest }
 
 fn Model.set_turn(edit self, member: Int, held: Turn?) {
   @turns[member] = held
@@ -89,6 +91,8 @@ fn change(edit cycle: Cycle, edit model: Model, member: Int, gap: Int, slot: Int
   in_time = choices.filter(choice => next_slot(choice, slot) <= next)
   if gap < 1 {
     expect cycle.change_gap(member, gap, slot) fails :gap_below_one
+  } else if model.went_back(slot) {
+    expect cycle.change_gap(member, gap, slot) fails :slot_went_back
   } else if choices.is_empty() {
     expect cycle.change_gap(member, gap, slot) fails :no_room
   } else if in_time.is_empty() {
@@ -101,6 +105,7 @@ fn change(edit cycle: Cycle, edit model: Model, member: Int, gap: Int, slot: Int
     expect in_time.has(changed)
     expect changed.period < turn.period or next_slot(changed, slot) == next
     model.set_turn(member, changed)
+    model.latest_slot = slot
     return true
   }
 
@@ -120,7 +125,9 @@ fn move(edit cycle: Cycle, edit model: Model, member: Int, offset: Int, slot: In
 
   moved = Turn { ..turn, offset }
   first = next_slot(moved, slot)
-  if not model.choices(member, turn.period).has(moved) {
+  if model.went_back(slot) {
+    expect cycle.move(member, offset, slot) fails :slot_went_back
+  } else if not model.choices(member, turn.period).has(moved) {
     expect cycle.move(member, offset, slot) fails :taken
   } else if first > (deadline else panic("the member has no deadline")) {
     after_turn = next_slot(turn, slot) + 1
@@ -130,6 +137,7 @@ fn move(edit cycle: Cycle, edit model: Model, member: Int, offset: Int, slot: In
   } else {
     expect cycle.move(member, offset, slot) == first - slot
     model.set_turn(member, moved)
+    if moved != turn { model.latest_slot = slot }
   }
 }
 
@@ -153,7 +161,16 @@ fn run_wire(start: Int, seed: Int, steps: Int) {
     any_number = rng.below(model.turns.size + 2) - 1
     member = if rng.below(10) == 0 { any_number } else { rng.choice(gaps.keys()) else any_number }
     gap = rng.below(start << (2 + rng.below(4)))
+    offset = rng.below((model.turn_of(member)?.period else start) + 2) - 1
     before = copy cycle
+
+    // Some steps begin with two calls whose slot went back, which mustn't affect any later answer.
+    if model.latest_slot is some(latest) and rng.below(3) == 0 {
+      stale = latest - 1 - rng.below(cycle.length)
+      expect not change(edit cycle, edit model, member, gap, stale)
+      move(edit cycle, edit model, member, offset, stale, deadlines.get(member))
+    }
+
     match rng.below(15) {
       0..=2 => if admit(edit cycle, edit model, gap) {
         gaps[before.turns.size] = gap
@@ -164,10 +181,7 @@ fn run_wire(start: Int, seed: Int, steps: Int) {
         gaps.swap_remove(member)
         deadlines.swap_remove(member)
       }
-      5..=9 => {
-        offset = rng.below((model.turn_of(member)?.period else start) + 2) - 1
-        move(edit cycle, edit model, member, offset, slot, deadlines.get(member))
-      }
+      5..=9 => move(edit cycle, edit model, member, offset, slot, deadlines.get(member))
       else => if change(edit cycle, edit model, member, gap, slot) {
         gaps[member] = gap
         deadlines[member] = min(deadlines[member], slot + gap - 1)
