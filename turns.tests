@@ -88,7 +88,7 @@ test "each refusal says what went wrong" {
     == "no schedule was found, though the members don't need more than all of the slots"
   expect "{AdmitError.gap_below_one}" == "a gap has to be at least 1"
   expect "{AdmitError.no_room}"
-    == "no spare turn in this cycle's series is frequent enough, but a new plan may fit"
+    == "no spare turn in this cycle's series is frequent enough; if the spare slots are scattered, moving members may make room"
 }
 
 test "a plan that's ready for a gap admits it" {

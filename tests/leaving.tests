@@ -7,6 +7,7 @@ test "freed slots join up, but scattered ones make no frequent turn" {
   cycle.leave(2)
   expect cycle.length == 4 and cycle.spare_count() == 2
   expect cycle.admit(2) fails :no_room
+  expect cycle.admit(2) fails e and "{e}".ends_with("moving members may make room")
 
   cycle.leave(3)
   expect cycle.admit(2) == 4
