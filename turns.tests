@@ -91,6 +91,16 @@ test "each refusal says what went wrong" {
     == "no spare turn in this cycle's series is frequent enough; if the spare slots are scattered, moving members may make room"
 }
 
+// A switch to a new plan can miss anyone's deadline.
+test "no refusal by a running cycle suggests a plan" (
+  admit: AdmitError,
+  leave: LeaveError,
+  change: ChangeError,
+  move: MoveError,
+) {
+  expect not "{admit} {leave} {change} {move}".contains("plan")
+}
+
 test "a plan that's ready for a gap admits it" {
   var cycle = plan_ready_for([1001], 1000)
   expect cycle.length == 1000 and cycle.admit(1000) == 1
