@@ -59,7 +59,7 @@ AdmitError is Shown {
   fn text(self) -> Text {
     match self {
       :gap_below_one => "a gap has to be at least 1"
-      :no_room => "no spare turn in this cycle's series is frequent enough, but a new plan may fit"
+      :no_room => "no spare turn in this cycle's series is frequent enough; if the spare slots are scattered, moving members may make room"
     }
   }
 }
@@ -199,7 +199,7 @@ pub fn Cycle.spare_count(self) -> Int {
 
 // Gives a newcomer a turn out of the spare slots, and returns its number. That takes a spare run
 // whose period is at most the gap. Nobody else's turn moves and the series stays the same, so even
-// a nearly empty cycle may have no room where a new plan would. The cycle may get longer.
+// a nearly empty cycle may have no room. Moving members may make some. The cycle may get longer.
 //
 // A sorted map's `count_one_more` only panics at 2^48 entries, long after memory has run out.
 pub fn Cycle.admit(edit self, gap: Int) -> Size fails AdmitError {
