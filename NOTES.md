@@ -25,5 +25,5 @@
 - A newcomer's gap is rounded down to the cycle's own series, which starts at an odd number. So a cycle of periods 6 and 12 may admit a gap of 3, but never a gap of 2.
 - A member whose period gets shorter keeps all of its slots if it can. Otherwise its turn comes out of the sparsest spare run that will do, which saves the frequent ones for others.
 - A move is only "not yet" if nothing else refuses it, and the member would miss its deadline. That goes by the gap that it asked for, which may be longer than its period.
-- A member's deadline is its gap after the slot where it was last served. A move leaves the deadline where it was, and a change of gap can only bring it forward.
+- A move leaves the member's deadline where it was.
 - The cycle isn't told when a member joins, so a move takes a new member to have been served one period before its first turn.

@@ -141,7 +141,9 @@ The member keeps its number and its period. Its old slots are spare at once, and
 | `:taken` | Another member owns a slot of the new turn. |
 | `:not_yet(wait)` | The new turn would first come after the member's deadline. Serve `wait` more slots, which goes just past the member's next turn. Asking again then succeeds, if nothing else has changed. |
 
-A member's *deadline* is the slot where it was last served, plus its gap. One that was served in slot 0 with a gap of 4 has to be served again by slot 4. So it can move to offset 3 at slot 1, 2 or 3, but at slot 4 it's told to wait one slot. A move that doesn't make the next turn later never has to wait.
+A member's *deadline* is the slot where it was last served, plus its gap, unless its gap has been changed since. One that was served in slot 0 with a gap of 4 has to be served again by slot 4. So it can move to offset 3 at slot 1, 2 or 3, but at slot 4 it's told to wait one slot. A move that doesn't make the next turn later never has to wait.
+
+A changed gap counts from the slot of the change. After `change_gap(member, gap, slot)`, the deadline is `slot + gap - 1` or the deadline that the member already had, whichever is earlier. That stands until it's served or changed again. So if a member was served in slot 0, and its gap is cut from 7 to 4 at slot 3, it's due by slot 6.
 
 In two cases the deadline is earlier than you might expect, so a move may be told to wait though it would keep the gap:
 - A member that hasn't been served yet counts as served one period before its first turn. So on a new `plan([4])`, a move to offset 3 at slot 0 has to wait.

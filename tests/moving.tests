@@ -1,4 +1,4 @@
-import turns { Cycle, MoveError, Run, Turn, plan }
+import turns { Cycle, MoveError, Run, Turn, plan, plan_ready_for }
 
 fn spare_slots(cycle: Cycle) -> List<Int> {
   List.filled_by(cycle.length, slot => slot).filter(slot => cycle.owner(slot) is none)
@@ -110,6 +110,16 @@ test "a shorter gap limits a move, even if the period stayed the same" {
   expect patient.move(0, 3, 8) == 3
   cycle.change_gap(0, 4, 5)
   expect cycle.move(0, 3, 8) fails :not_yet(1)
+}
+
+test "a shorter gap counts from the slot of the change" {
+  var cycle = plan_ready_for([7], 1)
+  expect cycle.turn_of(0) == Turn { offset: 0, period: 4 }
+
+  // It was served in slot 0, and is now due by slot 6.
+  cycle.change_gap(0, 4, 3)
+  expect cycle.move(0, 3, 4) fails :not_yet(1)
+  expect cycle.move(0, 2, 4) == 2
 }
 
 test "a longer gap doesn't let a move put off the turn that was already due" {
