@@ -1,10 +1,7 @@
 # Notes
 
-## Open questions about the spec
-- **May a move make a member wait longer than its gap?** The ticket on moving allows any offset that's spare, but that can break rule 1. A member with a gap of 4 that was served in slot 0, and is moved at slot 4 to offset 3, would wait 7 slots. Rule 1 is kept, so such a move gets a fourth refusal, "not yet", which says how long to wait before it will succeed. If telling the sensor is meant to excuse the longer wait, then rule 1 needs that exception, and the refusal can go.
-
 ## Rules that must always hold
-1. No member ever waits longer than its gap, including across the end of the cycle. That holds across moves too. A changed gap counts from the slot of the change.
+1. No member ever waits longer than its gap, including across the end of the cycle. A move that would break this is "not yet". A changed gap counts from the slot of the change.
 2. No slot is promised to two members.
 3. A slot is offered as spare exactly when nobody owns it.
 4. If the members' shares total half the slots or less, they get a schedule, whatever gap it has to be ready for.
