@@ -375,6 +375,13 @@ pub fn Cycle.move(edit self, member: Int, offset: Int, slot: Int) -> Int fails M
 
   proof open_turn_is_spare(self, member, turn, moved)
   spare = @pool.spare_around(moved) else fail :taken
+
+  // The spare turn has all of the new one's slots.
+  prove @is_open_to(member, moved) by {
+    has_all_or_none(@base(), spare, moved)
+    pool.has_its_slots(@pool, spare)
+  }
+
   max_wait = @deadlines[member].max_wait_from(turn, slot)
   if wait > max_wait { fail :not_yet(turn.wait_from(slot) + 1) }
 
