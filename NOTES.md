@@ -11,7 +11,7 @@
 8. A newcomer gets in exactly when some turn of the cycle's series, with a period at most its gap, is wholly spare.
 9. No refusal changes anything.
 10. A cycle's series never changes, and no member's number is given twice.
-11. A change or a move is refused if its slot is below that of the cycle's latest successful change or move, whichever member that was for.
+11. A change or a move is refused if its slot is below that of the cycle's latest successful change or move, whichever member that was for. A move to the same offset isn't remembered.
 12. A program that imports the package can be released, whichever calls it uses.
 
 ## Other rules
