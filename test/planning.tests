@@ -1,3 +1,8 @@
+import turns {
+  AdmitError, ChangeError, Cycle, LeaveError, MoveError, PlanError, ReadyError, Turn, plan,
+  plan_ready_for,
+}
+
 fn owners(cycle: Cycle) -> List<Size?> { List.filled_by(cycle.length, slot => cycle.owner(slot)) }
 
 // Writes the cycle out and looks at every window of slots, including those that run past its end.
