@@ -1,4 +1,4 @@
-fn owners(cycle: Cycle) -> List<Size?> { List.filled_by(cycle.length, slot => cycle.owner(slot)) }
+import ./test/helpers { owners }
 
 test "newcomers fill the spare slots around the members" {
   var cycle = empty(1)

@@ -1,4 +1,5 @@
 import turns { ChangeError, Run, Turn, plan }
+import ./helpers { owners }
 
 test "a longer period keeps the next turn where it was" {
   (slot, offset) = each((6, 9), (-6, 13), (Int.max_value(), 1), (Int.min_value(), 1))
@@ -19,7 +20,7 @@ test "a shorter period may have to wait until after the next turn" {
   expect cycle.change_gap(4, 4, 9) fails :not_yet(1)
   cycle.change_gap(4, 4, 10)
   expect cycle.turn_of(4) == Turn { offset: 2, period: 4 }
-  expect List.filled_by(8, slot => cycle.owner(slot)) == [0, none, 4, 6, 1, 5, 4, 7]
+  expect owners(cycle) == [0, none, 4, 6, 1, 5, 4, 7]
 }
 
 test "a shorter period may use the member's own slots" {

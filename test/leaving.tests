@@ -1,4 +1,5 @@
 import turns { LeaveError, Run, Turn, plan }
+import ./helpers { owners }
 
 test "freed slots join up, but scattered ones make no frequent turn" {
   var cycle = plan([4, 4, 4, 4])
@@ -11,7 +12,7 @@ test "freed slots join up, but scattered ones make no frequent turn" {
 
   cycle.leave(3)
   expect cycle.admit(2) == 4
-  expect List.filled_by(4, slot => cycle.owner(slot)) == [0, 4, none, 4]
+  expect owners(cycle) == [0, 4, none, 4]
   expect cycle.turn_of(0) == Turn { offset: 0, period: 4 }
 
   absent = each(1, 5, -1, Int.min_value(), Int.max_value())

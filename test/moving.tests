@@ -1,8 +1,5 @@
-import turns { Cycle, MoveError, Run, Turn, plan, plan_ready_for }
-
-fn spare_slots(cycle: Cycle) -> List<Int> {
-  List.filled_by(cycle.length, slot => slot).filter(slot => cycle.owner(slot) is none)
-}
+import turns { MoveError, Run, Turn, plan, plan_ready_for }
+import ./helpers { owners, spare_slots }
 
 test "a move makes room for a newcomer" {
   var cycle = plan([4, 4, 4, 4])
@@ -12,7 +9,7 @@ test "a move makes room for a newcomer" {
   expect cycle.admit(2) fails :no_room
   expect cycle.move(3, 2, 1) == 1
   expect cycle.admit(2) == 4
-  expect List.filled_by(4, slot => cycle.owner(slot)) == [0, 4, 3, 4]
+  expect owners(cycle) == [0, 4, 3, 4]
   expect cycle.move(1, 0, 1) fails :no_such_member
 }
 

@@ -1,17 +1,7 @@
 import turns {
-  AdmitError, ChangeError, Cycle, LeaveError, MoveError, PlanError, ReadyError, Turn, plan,
-  plan_ready_for,
+  AdmitError, ChangeError, LeaveError, MoveError, PlanError, ReadyError, Turn, plan, plan_ready_for,
 }
-
-fn owners(cycle: Cycle) -> List<Size?> { List.filled_by(cycle.length, slot => cycle.owner(slot)) }
-
-// Writes the cycle out and looks at every window of slots, including those that run past its end.
-fn keeps_gaps(cycle: Cycle, gaps: [Int]) -> Bool {
-  slots = owners(cycle)
-  gaps.size.all_below(member => slots.size.all_below(start => {
-    gaps[member].any_below(ahead => slots[(start + ahead) % slots.size] == member)
-  }))
-}
+import ./helpers { keeps_gaps, owners }
 
 test "gaps are rounded down to a doubling series" {
   expect owners(plan([2, 5, 9])) == [0, 1, 0, 2, 0, 1, 0, none]
@@ -42,8 +32,6 @@ test "the first gap below 1 is named, and not the lowest or the last" {
   expect plan([7, 1, -1]) fails :gap_below_one(2)
   expect plan(List.filled(1000, 5000) + [-1, 7, -9, 0]) fails :gap_below_one(1000)
 }
-
-test "the check of the gaps notices a wait across the end" { expect not keeps_gaps(plan([4]), [3]) }
 
 type SmallGap = Int where 1 <= it <= 60
 
