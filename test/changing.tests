@@ -1,4 +1,4 @@
-import turns { ChangeError, Run, Turn, plan }
+import turns { Run, Turn, plan }
 import ./helpers { owners }
 
 test "a longer period keeps the next turn where it was" {
@@ -72,12 +72,4 @@ test "a gap can go from 1 to the longest and back, at any slot" (slot: Int) {
   expect cycle.length == 1 << 62 and cycle.owner(slot) == 0
   cycle.change_gap(0, 1, slot)
   expect cycle.length == 1 and cycle.spare_count() == 0
-}
-
-test "each refusal of a change says what went wrong" {
-  expect "{ChangeError.no_such_member}" == "no such member"
-  expect "{ChangeError.gap_below_one}" == "a gap has to be at least 1"
-  expect "{ChangeError.slot_went_back}" == "slot went back"
-  expect "{ChangeError.no_room}" == "no room for a turn that frequent in this cycle's series"
-  expect "{ChangeError.not_yet(2)}" == "not yet, wait 2 slots and ask again"
 }

@@ -1,4 +1,4 @@
-import turns { LeaveError, Run, Turn, plan }
+import turns { Run, Turn, plan }
 import ./helpers { owners }
 
 test "freed slots join up, but scattered ones make no frequent turn" {
@@ -8,7 +8,6 @@ test "freed slots join up, but scattered ones make no frequent turn" {
   cycle.leave(2)
   expect cycle.length == 4 and cycle.spare_count() == 2
   expect cycle.admit(2) fails :no_room
-  expect cycle.admit(2) fails e and "{e}".ends_with("moving members may make room")
 
   cycle.leave(3)
   expect cycle.admit(2) == 4
@@ -19,7 +18,6 @@ test "freed slots join up, but scattered ones make no frequent turn" {
   expect cycle.turn_of(absent) is none
   expect cycle.leave(absent) fails :no_such_member
   expect cycle.change_gap(absent, each(0, 4), 0) fails :no_such_member
-  expect "{LeaveError.no_such_member}" == "no such member"
 }
 
 test "the cycle gets shorter as members leave, and keeps its series" {

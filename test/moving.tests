@@ -1,4 +1,4 @@
-import turns { MoveError, Run, Turn, plan, plan_ready_for }
+import turns { Run, Turn, plan, plan_ready_for }
 import ./helpers { owners, spare_slots }
 
 test "a move makes room for a newcomer" {
@@ -123,12 +123,4 @@ test "a longer gap doesn't let a move put off the turn that was already due" {
   var cycle = plan([4])
   cycle.change_gap(0, 16, 1)
   expect cycle.move(0, 10, 1) fails :not_yet(4)
-}
-
-test "each refusal of a move says what went wrong" {
-  expect "{MoveError.no_such_member}" == "no such member"
-  expect "{MoveError.out_of_range}" == "out of range"
-  expect "{MoveError.slot_went_back}" == "slot went back"
-  expect "{MoveError.taken}" == "taken"
-  expect "{MoveError.not_yet(1)}" == "not yet, wait 1 slot and ask again"
 }

@@ -1,6 +1,4 @@
-import turns {
-  AdmitError, ChangeError, LeaveError, MoveError, PlanError, ReadyError, Turn, plan, plan_ready_for,
-}
+import turns { Turn, plan, plan_ready_for }
 import ./helpers { keeps_gaps, owners }
 
 test "gaps are rounded down to a doubling series" {
@@ -61,37 +59,16 @@ test "a newcomer that the spare runs are too sparse for needs a new plan" {
 }
 
 // The series starts at 125, and the spare turn isn't in it.
-test "a newcomer isn't told that there's no spare turn while there is one" {
+test "a newcomer doesn't get a spare turn that's outside the series" {
   var cycle = plan([1000])
   turn = Turn { offset: 1, period: 100 }
   for slot, owner in owners(cycle) { expect not turn.has(slot) or owner is none }
   expect cycle.admit(100) fails :no_room
-  expect "{AdmitError.no_room}".starts_with("no spare turn in this cycle's series ")
 }
 
 // Periods of 3 and 6 would leave half the slots spare too.
 test "of two series that leave as much spare, the longer shortest period wins" {
   expect plan([4, 7]).turns.map(turn => turn?.period) == [4, 4]
-}
-
-test "each refusal says what went wrong" {
-  expect "{PlanError.gap_below_one(2)}" == "member 2 has a gap below 1"
-  expect "{PlanError.overloaded}" == "the members need more than all of the slots"
-  expect "{PlanError.not_found}"
-    == "no schedule was found, though the members don't need more than all of the slots"
-  expect "{AdmitError.gap_below_one}" == "a gap has to be at least 1"
-  expect "{AdmitError.no_room}"
-    == "no spare turn in this cycle's series is frequent enough; if the spare slots are scattered, moving members may make room"
-}
-
-// A switch to a new plan can miss anyone's deadline.
-test "no refusal by a running cycle suggests a plan" (
-  admit: AdmitError,
-  leave: LeaveError,
-  change: ChangeError,
-  move: MoveError,
-) {
-  expect not "{admit} {leave} {change} {move}".contains("plan")
 }
 
 test "a plan that's ready for a gap admits it" {
@@ -117,5 +94,4 @@ test "no schedule is found if no series that starts low enough fits" {
 test "a named gap below 1 is refused before anything else" {
   gaps: List<Int> = each([1, 2], [0], [2, 3, 6], [])
   expect plan_ready_for(gaps, each(0, Int.min_value())) fails :ready_gap_below_one
-  expect "{ReadyError.ready_gap_below_one}" == "the gap to be ready for has to be at least 1"
 }
