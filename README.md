@@ -200,4 +200,4 @@ The errors' messages, the demo, which offset a member gets when several would do
 
 That a program which imports the package can be released is tested by slow/release.sh, on this page's examples and on programs with and without claims of their own. It takes several minutes, so run it by hand after a change. A program's release only proves the package's claims if its own depend on them, and `stet prove deps` proves them all.
 
-As a second check on what's proved, tests/model.tests compares the package with a slow planner that writes out a table for every base. For gaps up to 16, they have to agree on the refusals, each member's period, how much is spare, and which newcomers get in. tests/running.tests runs random joins, leaves, changes and moves, some with slots that went back, beside a table of every slot, and checks that nobody misses a deadline as the slots are served.
+As a second check on what's proved, test/model.tests compares the package with a slow planner that writes out a table for every base. For gaps up to 16, they have to agree on the refusals, each member's period, how much is spare, and which newcomers get in. test/running.tests runs random joins, leaves, changes and moves, some with slots that went back, beside a table of every slot, and checks that nobody misses a deadline as the slots are served.

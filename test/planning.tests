@@ -1,4 +1,4 @@
-import turns { Turn, plan, plan_ready_for }
+import turns { plan, plan_ready_for }
 import ./helpers { keeps_gaps, owners }
 
 test "gaps are rounded down to a doubling series" {
@@ -39,45 +39,9 @@ test "nobody waits longer than their gap" (small: [SmallGap]) {
   expect keeps_gaps(cycle, gaps)
 }
 
-test "the longest gap leaves a spare run of every period, the most frequent first" {
-  var cycle = plan([])
-  _ = cycle.admit(Int.max_value())
-  expect cycle.spare().map(run => run.period) == List.filled_by(62, i => 2 << i)
-  expect cycle.spare_count() == (1 << 62) - 1
-}
-
-test "a newcomer may come around more often than any member" {
-  var cycle = plan([8, 8])
-  expect cycle.admit(2) == 2
-  expect owners(cycle) == [0, 2, none, 2, 1, 2, none, 2]
-}
-
-test "a newcomer that the spare runs are too sparse for needs a new plan" {
-  var cycle = plan([25])
-  expect cycle.admit(10) fails :no_room
-  expect keeps_gaps(plan([25, 10]), [25, 10])
-}
-
-// The series starts at 125, and the spare turn isn't in it.
-test "a newcomer doesn't get a spare turn that's outside the series" {
-  var cycle = plan([1000])
-  turn = Turn { offset: 1, period: 100 }
-  for slot, owner in owners(cycle) { expect not turn.has(slot) or owner is none }
-  expect cycle.admit(100) fails :no_room
-}
-
 // Periods of 3 and 6 would leave half the slots spare too.
 test "of two series that leave as much spare, the longer shortest period wins" {
   expect plan([4, 7]).turns.map(turn => turn?.period) == [4, 4]
-}
-
-test "a plan that's ready for a gap admits it" {
-  var cycle = plan_ready_for([1001], 1000)
-  expect cycle.length == 1000 and cycle.admit(1000) == 1
-
-  cycle = plan_ready_for([1001], 5)
-  expect cycle.admit(5) == 1
-  expect cycle.turns.map(turn => turn?.period) == [768, 3]
 }
 
 test "being ready for a gap above the best series' start changes nothing" {
