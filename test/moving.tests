@@ -74,6 +74,13 @@ test "a move that would overrun the member's gap has to wait until after its nex
   expect cycle.move(0, 3, 5) == 2
 }
 
+test "a member that hasn't been served yet counts as served one period before its first turn" {
+  var cycle = plan([1000, 1000])
+  expect cycle.turns.map(turn => turn?.offset) == [0, 500]
+  expect cycle.move(1, 501, 0) fails :not_yet(501)
+  expect cycle.move(1, 501, 501) == 0
+}
+
 test "a turn that's both taken and too late is reported as taken" {
   var cycle = plan([4, 4])
   expect cycle.move(0, 2, 0) fails :taken

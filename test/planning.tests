@@ -21,6 +21,12 @@ test "finding no schedule isn't reported as too much demand" {
   expect plan([2, 3, 5]) fails :overloaded
 }
 
+// The slots could go to members 0, 1, 0, 2, 0, 3.
+test "a schedule that's outside every doubling series isn't found" {
+  expect plan([2, 6, 6, 6]) fails :not_found
+  expect plan([2, 6, 6, 6, 1000]) fails :overloaded
+}
+
 test "a gap below 1 is reported before anything else" {
   expect plan([1, 1, each(0, -3, Int.min_value()), 0]) fails :gap_below_one(2)
 }
@@ -47,6 +53,16 @@ test "of two series that leave as much spare, the longer shortest period wins" {
 test "being ready for a gap above the best series' start changes nothing" {
   cycle = plan_ready_for([1001], each(1001, 2000))
   expect cycle.turns == plan([1001]).turns and cycle.spare() == plan([1001]).spare()
+}
+
+test "a plan that's ready for a gap gives the same periods in any order" {
+  gaps: List<Int> = each([4, 7, 15], [4, 15, 7], [7, 4, 15], [7, 15, 4], [15, 4, 7], [15, 7, 4])
+  cycle = plan_ready_for(gaps, 2)
+  for member, gap in gaps {
+    expect cycle.turn_of(member)?.period == if gap == 15 { 8 } else { 4 }
+  }
+
+  expect cycle.length == 8 and cycle.spare_count() == 3
 }
 
 test "no schedule is found if no series that starts low enough fits" {

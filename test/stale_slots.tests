@@ -36,6 +36,33 @@ test "a change to the same gap is remembered, but not a refusal or a move to the
   expect cycle.move(0, 1, 21) == 0
 }
 
+test "a change that finds no room isn't remembered, and nor is a move that has to wait" {
+  var cycle = plan([4, 8])
+  expect cycle.change_gap(1, 1, 100) fails :no_room
+  expect cycle.move(0, 3, 100) fails :not_yet(1)
+  expect cycle.move(1, 7, 3) == 4
+}
+
+test "a slot that's too high holds up changes and moves, but not joining or leaving" {
+  var cycle = plan([4, 8])
+  cycle.change_gap(0, 4, 1_000_000)
+  expect cycle.change_gap(1, 16, 10) fails :slot_went_back
+  expect cycle.move(1, 7, 999_999) fails :slot_went_back
+  expect cycle.admit(8) == 2
+  cycle.leave(2)
+  cycle.change_gap(1, 16, 1_000_000)
+  expect cycle.turn_of(1) == Turn { offset: 2, period: 16 }
+}
+
+test "a copy of a cycle remembers its own slot" {
+  var original = plan([4, 8])
+  var copied = copy original
+  expect copied.move(1, 7, 11) == 4
+  expect copied.move(1, 3, 3) fails :slot_went_back
+  expect original.turn_of(1)?.offset == 2
+  expect original.move(1, 7, 3) == 4
+}
+
 test "the first slot can be any, and a wrong one that hasn't gone back isn't noticed" {
   var cycle = plan([8])
   cycle.change_gap(0, 8, Int.min_value())
