@@ -31,9 +31,9 @@ data Choice { base: Int, spare: Int }
 
 // Of the bases that leave most spare, it takes those with the longest shortest period. They give
 // the same periods, and the lowest of them is where their series starts.
-fn choose_by_table(gaps: [Int], ready_gap: Int = 16) -> Choice? {
+fn choose_by_table(gaps: [Int], ready_gap: Int? = none) -> Choice? {
   shortest = gaps.min() else 1
-  bases = List.filled_by(min(shortest, ready_gap), i => i + 1)
+  bases = List.filled_by(min(shortest, ready_gap else shortest), i => i + 1)
   choices = bases.filter_map(base => Choice { base, spare: try deal_by_table(gaps, base) })
   choices.max_by(choice => (choice.spare, round_down(shortest, choice.base), -choice.base))
 }
@@ -59,40 +59,30 @@ fn admit_like_model(edit cycle: Cycle, base: Int, gap: Int) -> Bool {
   true
 }
 
-fn expect_same_as_model(gaps: [Int]) {
-  needed = gaps.sum(gap => span / gap)
-  if needed > span {
-    expect plan(gaps) fails :overloaded
-    return
-  }
-
-  best = choose_by_table(gaps) else {
-    expect 2 * needed > span
-    expect plan(gaps) fails :not_found
-    return
-  }
-
-  expect_planned_on(plan(gaps), gaps, best)
+fn plan_by_package(gaps: [Int], ready_gap: Int?) -> Cycle {
+  if ready_gap is some(gap) { plan_ready_for(gaps, gap) } else { plan(gaps) }
 }
 
-fn expect_ready_like_model(gaps: [Int], ready_gap: Int) {
+fn expect_same_as_model(gaps: [Int], ready_gap: Int? = none) {
   needed = gaps.sum(gap => span / gap)
   if needed > span {
-    expect plan_ready_for(gaps, ready_gap) fails :overloaded
+    expect plan_by_package(gaps, ready_gap) fails :overloaded
     return
   }
 
   best = choose_by_table(gaps, ready_gap) else {
     expect 2 * needed > span
-    expect plan_ready_for(gaps, ready_gap) fails :not_found
+    expect plan_by_package(gaps, ready_gap) fails :not_found
     return
   }
 
-  cycle = plan_ready_for(gaps, ready_gap)
+  cycle = plan_by_package(gaps, ready_gap)
   expect_planned_on(cycle, gaps, best)
-  for gap in ready_gap..=16 {
-    var joined = copy cycle
-    if 2 * (needed + span / gap) <= span { expect joined.admit(gap) == gaps.size }
+  if ready_gap is some(shortest) {
+    for gap in shortest..=16 {
+      var joined = copy cycle
+      if 2 * (needed + span / gap) <= span { expect joined.admit(gap) == gaps.size }
+    }
   }
 }
 
@@ -146,14 +136,14 @@ test "any group, as it grows" (drawn: [Gap]) {
 test "every pair of members, ready for every gap" {
   for a in 1..=16 {
     for b in 1..=16 {
-      for ready_gap in 1..=16 { expect_ready_like_model([a, b], ready_gap) }
+      for ready_gap in 1..=16 { expect_same_as_model([a, b], ready_gap) }
     }
   }
 }
 
 test "any group, ready for any gap, as it grows" (drawn: [Gap], ready_gap: Gap) {
   gaps = drawn.map(gap => Int(gap))
-  for size in 0..=gaps.size { expect_ready_like_model(gaps[..size], ready_gap) }
+  for size in 0..=gaps.size { expect_same_as_model(gaps[..size], ready_gap) }
 }
 
 test "newcomers get in when a spare run is frequent enough, and disturb nobody" (
