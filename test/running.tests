@@ -3,8 +3,27 @@
 import random
 import turns { Cycle, Turn, plan }
 
-// The table is as long as the longest period that these tests ask for.
-type Model { start: Int, owners: List<Int?>, turns: List<Turn?>, latest_slot: Int? = none }
+// A present member. Its deadline is the slot that it has to be served by. Once it has joined, that
+// comes from the gaps that it asks for and the slots that it's served in, and not from its turn.
+type Member { turn: Turn, gap: Int, deadline: Int }
+
+type Model {
+  start: Int,
+  // By slot. The table is as long as the longest period that these tests ask for.
+  owners: List<Int?>,
+  // By number, with none for each that has left.
+  members: List<Member?> = [],
+  // The first slot that hasn't been served.
+  now: Int,
+  remembered_slot: Int? = none,
+}
+
+// The model of `plan([start])`.
+fn Model.new(start: Int, now: Int) -> Model {
+  var model = Model { start, owners: List.filled(16 * start, none), now }
+  model.add_member(Turn { offset: 0, period: start }, start)
+  model
+}
 
 fn Model.period_for(self, gap: Int) -> Int? {
   [1, 2, 4, 8, 16].map(factor => @start * factor).filter(period => period <= gap).max()
@@ -20,18 +39,31 @@ fn Model.choices(self, member: Int, gap: Int) -> List<Turn> {
   })
 }
 
-fn Model.turn_of(self, member: Int) -> Turn? { try @turns.get(member) }
+fn Model.find(self, member: Int) -> Member? { try @members.get(member) }
 
-fn Model.went_back(self, slot: Int) -> Bool { @latest_slot is some(latest) and slot < latest }
+fn Model.present_numbers(self) -> List<Int> {
+  List.filled_by(@members.size, member => member).filter(member => @members[member] is not none)
+}
 
-fn Model.set_turn(edit self, member: Int, held: Turn?) {
-  @turns[member] = held
+fn Model.went_back(self, slot: Int) -> Bool {
+  @remembered_slot is some(remembered) and slot < remembered
+}
+
+fn Model.set_member(edit self, member: Int, state: Member?) {
+  @members[member] = state
   for edit owner in @owners {
     if owner == member { owner = none }
   }
 
-  turn = held else return
+  turn = state?.turn else return
   for slot in turn.offset..@owners.size by turn.period { @owners[slot] = member }
+}
+
+// A new member counts as having been served one period before its first turn.
+fn Model.add_member(edit self, turn: Turn, gap: Int) {
+  deadline = next_slot(turn, @now) - turn.period + gap
+  @members.push(none)
+  @set_member(@members.size - 1, Member { turn, gap, deadline })
 }
 
 fn next_slot(turn: Turn, from: Int) -> Int {
@@ -41,8 +73,9 @@ fn next_slot(turn: Turn, from: Int) -> Int {
 }
 
 fn expect_same(cycle: Cycle, model: Model) {
-  expect cycle.turns == model.turns
-  expect cycle.length == (model.turns.filter_map(turn => turn?.period).max() else model.start)
+  model_turns = model.members.map(state => state?.turn)
+  expect cycle.turns == model_turns
+  expect cycle.length == (model_turns.filter_map(turn => turn?.period).max() else model.start)
   expect cycle.spare_count() == model.owners[..cycle.length].count(owner => owner is none)
   runs = cycle.spare()
   expect runs.map(run => run.period).is_sorted()
@@ -52,8 +85,8 @@ fn expect_same(cycle: Cycle, model: Model) {
   }
 }
 
-fn admit(edit cycle: Cycle, edit model: Model, gap: Int) -> Bool {
-  member = model.turns.size
+fn admit(edit cycle: Cycle, edit model: Model, gap: Int) {
+  member = model.members.size
   choices = model.choices(member, gap)
   if gap < 1 {
     expect cycle.admit(gap) fails :gap_below_one
@@ -61,32 +94,30 @@ fn admit(edit cycle: Cycle, edit model: Model, gap: Int) -> Bool {
     expect cycle.admit(gap) fails :no_room
   } else {
     expect cycle.admit(gap) == member
-    expect cycle.turn_of(member) is some(turn) and choices.has(turn)
-    model.turns.push(none)
-    model.set_turn(member, cycle.turn_of(member))
-    return true
+    turn = cycle.turn_of(member) else panic("the newcomer has no turn")
+    expect choices.has(turn)
+    model.add_member(turn, gap)
   }
-
-  false
 }
 
 fn leave(edit cycle: Cycle, edit model: Model, member: Int) {
-  if model.turn_of(member) is none {
+  if model.find(member) is none {
     expect cycle.leave(member) fails :no_such_member
     return
   }
 
   cycle.leave(member)
-  model.set_turn(member, none)
+  model.set_member(member, none)
 }
 
-fn change(edit cycle: Cycle, edit model: Model, member: Int, gap: Int, slot: Int) -> Bool {
-  turn = model.turn_of(member) else {
+// A change can only bring the member's deadline forward.
+fn change(edit cycle: Cycle, edit model: Model, member: Int, gap: Int, slot: Int) {
+  before = model.find(member) else {
     expect cycle.change_gap(member, gap, slot) fails :no_such_member
-    return false
+    return
   }
 
-  next = next_slot(turn, slot)
+  next = next_slot(before.turn, slot)
   choices = model.choices(member, gap)
   in_time = choices.filter(choice => next_slot(choice, slot) <= next)
   if gap < 1 {
@@ -103,21 +134,21 @@ fn change(edit cycle: Cycle, edit model: Model, member: Int, gap: Int, slot: Int
     cycle.change_gap(member, gap, slot)
     changed = cycle.turn_of(member) else panic("the member lost its turn")
     expect in_time.has(changed)
-    expect changed.period < turn.period or next_slot(changed, slot) == next
-    model.set_turn(member, changed)
-    model.latest_slot = slot
-    return true
+    expect changed.period < before.turn.period or next_slot(changed, slot) == next
+    deadline = min(before.deadline, slot + gap - 1)
+    model.set_member(member, Member { turn: changed, gap, deadline })
+    model.remembered_slot = slot
   }
-
-  false
 }
 
-fn move(edit cycle: Cycle, edit model: Model, member: Int, offset: Int, slot: Int, deadline: Int?) {
-  turn = model.turn_of(member) else {
+// A move leaves the member's deadline alone.
+fn move(edit cycle: Cycle, edit model: Model, member: Int, offset: Int, slot: Int) {
+  before = model.find(member) else {
     expect cycle.move(member, offset, slot) fails :no_such_member
     return
   }
 
+  turn = before.turn
   if offset < 0 or offset >= turn.period {
     expect cycle.move(member, offset, slot) fails :out_of_range
     return
@@ -129,72 +160,72 @@ fn move(edit cycle: Cycle, edit model: Model, member: Int, offset: Int, slot: In
     expect cycle.move(member, offset, slot) fails :slot_went_back
   } else if not model.choices(member, turn.period).has(moved) {
     expect cycle.move(member, offset, slot) fails :taken
-  } else if first > (deadline else panic("the member has no deadline")) {
+  } else if first > before.deadline {
     after_turn = next_slot(turn, slot) + 1
     expect cycle.move(member, offset, slot) fails :not_yet(wait) and slot + wait == after_turn
     var later = copy cycle
     _ = later.move(member, offset, after_turn)
   } else {
     expect cycle.move(member, offset, slot) == first - slot
-    model.set_turn(member, moved)
-    if moved != turn { model.latest_slot = slot }
+    model.set_member(member, Member { ..before, turn: moved })
+    if moved != turn { model.remembered_slot = slot }
   }
 }
 
-// A new member counts as having been served one period before its first turn.
-fn first_deadline(model: Model, member: Int, gap: Int, slot: Int) -> Int {
-  turn = model.turn_of(member) else panic("the new member has no turn")
-  next_slot(turn, slot) - turn.period + gap
+// Serving a slot gives its owner a whole gap again.
+fn serve(cycle: Cycle, edit model: Model) {
+  if cycle.owner(model.now) is some(member) {
+    edit served = model.members[member] else panic("a leaver was served")
+    served.deadline = model.now + served.gap
+  }
+
+  model.now += 1
+  for state in model.members {
+    if state is some(present) { expect present.deadline >= model.now }
+  }
 }
 
-// After that, a member's deadline comes from the gaps that it asked for and the slots that it was
-// served, and not from its turn. A change can only bring it forward, and a move leaves it alone.
+// The arguments for any call. Most are valid, but each is sometimes just outside its range.
+type Arguments { member: Int, gap: Int, offset: Int }
+
+fn draw_arguments(model: Model, edit rng: random.Rng) -> Arguments {
+  any_number = rng.below(model.members.size + 2) - 1
+  present = model.present_numbers()
+  member = if rng.below(10) == 0 { any_number } else { rng.choice(present) else any_number }
+  gap = rng.below(model.start << (2 + rng.below(4)))
+  offset = rng.below((model.find(member)?.turn.period else model.start) + 2) - 1
+  Arguments { member, gap, offset }
+}
+
+// These calls' slot went back, so they mustn't affect any later answer.
+fn make_stale_calls(edit cycle: Cycle, edit model: Model, drawn: Arguments, edit rng: random.Rng) {
+  remembered = model.remembered_slot else return
+  stale = remembered - 1 - rng.below(cycle.length)
+  expect model.went_back(stale)
+  change(edit cycle, edit model, drawn.member, drawn.gap, stale)
+  move(edit cycle, edit model, drawn.member, drawn.offset, stale)
+}
+
+fn make_any_call(edit cycle: Cycle, edit model: Model, drawn: Arguments, edit rng: random.Rng) {
+  match rng.below(15) {
+    0..=2 => admit(edit cycle, edit model, drawn.gap)
+    3 | 4 => leave(edit cycle, edit model, drawn.member)
+    5..=9 => move(edit cycle, edit model, drawn.member, drawn.offset, model.now)
+    else => change(edit cycle, edit model, drawn.member, drawn.gap, model.now)
+  }
+}
+
 fn run_wire(start: Int, seed: Int, steps: Int) {
   var rng = random.new(seed)
-  var cycle = plan([start])
-  var model = Model { start, owners: List.filled(16 * start, none), turns: [none] }
-  model.set_turn(0, Turn { offset: 0, period: start })
-  var slot = -rng.below(200)
-  var gaps = Map.of_pairs([(0, start)])
-  var deadlines = Map.of_pairs([(0, first_deadline(model, 0, start, slot))])
+  var cycle = plan([start]), model = Model.new(start, -rng.below(200))
   for _ in 0..steps {
-    any_number = rng.below(model.turns.size + 2) - 1
-    member = if rng.below(10) == 0 { any_number } else { rng.choice(gaps.keys()) else any_number }
-    gap = rng.below(start << (2 + rng.below(4)))
-    offset = rng.below((model.turn_of(member)?.period else start) + 2) - 1
     before = copy cycle
-
-    // Some steps begin with two calls whose slot went back, which mustn't affect any later answer.
-    if model.latest_slot is some(latest) and rng.below(3) == 0 {
-      stale = latest - 1 - rng.below(cycle.length)
-      expect not change(edit cycle, edit model, member, gap, stale)
-      move(edit cycle, edit model, member, offset, stale, deadlines.get(member))
-    }
-
-    match rng.below(15) {
-      0..=2 => if admit(edit cycle, edit model, gap) {
-        gaps[before.turns.size] = gap
-        deadlines[before.turns.size] = first_deadline(model, before.turns.size, gap, slot)
-      }
-      3 | 4 => {
-        leave(edit cycle, edit model, member)
-        gaps.swap_remove(member)
-        deadlines.swap_remove(member)
-      }
-      5..=9 => move(edit cycle, edit model, member, offset, slot, deadlines.get(member))
-      else => if change(edit cycle, edit model, member, gap, slot) {
-        gaps[member] = gap
-        deadlines[member] = min(deadlines[member], slot + gap - 1)
-      }
-    }
-
+    drawn = draw_arguments(model, edit rng)
+    if rng.below(3) == 0 { make_stale_calls(edit cycle, edit model, drawn, edit rng) }
+    make_any_call(edit cycle, edit model, drawn, edit rng)
     expect_same(cycle, model)
     expect cycle.turns != before.turns or cycle.spare() == before.spare()
-    for _ in 0..rng.below(3) {
-      if cycle.owner(slot) is some(served) { deadlines[served] = slot + gaps[served] }
-      slot += 1
-      expect deadlines.all((_, deadline) => deadline >= slot)
-    }
+    for _ in 0..rng.below(3) { serve(cycle, edit model) }
   }
 }
 
