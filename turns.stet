@@ -13,6 +13,7 @@ import sorted
 import ./bases
 import ./cycle as cycles
 import ./demand
+import ./refusals
 import ./run
 import ./series { lane_weight, rounded, start_of }
 import ./turn as turn_rules
@@ -20,10 +21,10 @@ import ./turn as turn_rules
 pub type Cycle = cycles.Cycle
 pub type Turn = turn_rules.Turn
 pub type Run = run.Run
-pub type AdmitError = cycles.AdmitError
-pub type LeaveError = cycles.LeaveError
-pub type ChangeError = cycles.ChangeError
-pub type MoveError = cycles.MoveError
+pub type AdmitError = refusals.AdmitError
+pub type LeaveError = refusals.LeaveError
+pub type ChangeError = refusals.ChangeError
+pub type MoveError = refusals.MoveError
 
 pub type PlanError =
   // This member's gap is 0 or negative. It's the first such.
