@@ -18,6 +18,15 @@ pub proof fn nobody_waits_too_long(gaps: [Int], member: Int, start: Int) {
   if plan(gaps) returns cycle { comes_within_period(cycle, member, start, gaps[member]) }
 }
 
+// Going through slots 0 to `length - 1` again and again gives the same owners as counting on.
+pub proof fn repeats(cycle: Cycle, slot: Int) {
+  require Int.min_value() <= slot <= Int.max_value()
+
+  claim cycle.owner(slot) == cycle.owner(slot.floor_mod(cycle.length))
+
+  cycles.turns_repeat(cycle, slot)
+}
+
 // An admitted newcomer has the same guarantee. Every slot that had an owner keeps it, and no other
 // slot goes to anyone but the newcomer.
 pub fn admitting_harms_nobody(edit cycle: Cycle, gap: Int, slot: Int) -> Size {

@@ -8,4 +8,4 @@ exec awk '
     has_failed = 1
   }
   END { exit has_failed }
-' *.stet
+' *.stet proofs/*.stet
