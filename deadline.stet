@@ -1,6 +1,8 @@
 // How long a member can wait for its next turn. Its turn doesn't say, because its gap may be longer
 // than its period, and it may last have been served in another place.
 
+part proofs/deadline
+
 import ./turn as turn_rules { Turn }
 
 // The member's turn was last set at slot `since`, and it could then wait `max_wait` more slots.
@@ -48,26 +50,4 @@ pub spec fn Deadline.is_at(self, turn: Turn, gap: Int, now: Int, due: Int) -> Bo
     and @gap == gap
     and @since <= now <= Int.max_value()
     and now + @max_wait_from(turn, now) == due
-}
-
-// A new member counts as having been served one period before its first turn.
-pub proof fn starts_a_period_back(deadline: Deadline, turn: Turn, gap: Int, now: Int) {
-  require deadline.is_met_by(turn), deadline.is_new(turn, gap)
-  require Int.min_value() <= now <= Int.max_value()
-
-  claim deadline.is_at(turn, gap, now, now + turn.wait_from(now) - turn.period + gap)
-}
-
-// Serving the member gives it a whole gap again, and any other slot leaves its deadline alone.
-pub proof fn follows_the_slots(deadline: Deadline, turn: Turn, gap: Int, now: Int, due: Int) {
-  require deadline.is_at(turn, gap, now, due), now < Int.max_value()
-
-  claim deadline.is_at(turn, gap, now + 1, if turn.has(now) { now + gap } else { due })
-
-  if now - deadline.since <= turn.wait_from(deadline.since) {
-    turn_rules.wait_counts_down(turn, deadline.since, now)
-  }
-
-  prove turn.wait_from(now + 1)
-    == if turn.has(now) { turn.period - 1 } else { turn.wait_from(now) - 1 }
 }

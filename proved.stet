@@ -1,6 +1,8 @@
 // The package's promises, put in terms of who owns each slot. This file is only here for its
 // proofs, and the package's users can't import it.
 
+part proofs/proved
+
 import ./bases
 import ./cycle as cycles
 import ./demand
@@ -301,47 +303,8 @@ spec fn comes_within(cycle: Cycle, member: Int, start: Int, gap: Int) -> Bool {
   }
 }
 
-proof fn comes_within_period(cycle: Cycle, member: Int, start: Int, gap: Int) {
-  require 0 <= member < cycle.turns.size, cycle.turns[member] is some(held) and held.period <= gap
-
-  claim comes_within(cycle, member, start, gap)
-
-  turn = cycle.turns[member] else return
-  ahead = (turn.offset - start).floor_mod(turn.period)
-  prove (start + ahead).floor_mod(turn.period) == turn.offset
-  cycles.turns_repeat(cycle, start + ahead)
-}
-
 spec fn is_due_by(cycle: Cycle, member: Size, now: Int, due: Int) -> Bool {
   Int.min_value() <= now <= Int.max_value()
     and cycle.turn_of(member) is some(turn)
     and now + turn.wait_from(now) <= due
-}
-
-proof fn is_due_by_owned_slot(cycle: Cycle, member: Size, now: Int, due: Int) {
-  require Int.min_value() <= now <= due <= Int.max_value(), cycle.owner(due) == member
-
-  claim is_due_by(cycle, member, now, due)
-
-  if cycle.turn_of(member) is some(turn) { turn_rules.wait_is_least(turn, now, due - now) }
-}
-
-proof fn is_still_due_by(cycle: Cycle, member: Size, now: Int, due: Int) {
-  require due <= Int.max_value(), is_due_by(cycle, member, now, due), cycle.owner(now) != member
-
-  claim is_due_by(cycle, member, now + 1, due)
-}
-
-proof fn wait_is_longest_after_turn(cycle: Cycle, member: Int, slot: Int, later: Int) {
-  require Int.min_value() <= slot <= Int.max_value(), Int.min_value() <= later <= Int.max_value()
-  require 0 <= member < cycle.turns.size
-
-  claim if cycle.turns[member] is some(turn)
-      and (slot + turn.wait_from(slot) + 1 - later) % cycle.length == 0 {
-    turn.wait_from(later) == turn.period - 1
-  }
-
-  if cycle.turns[member] is some(turn) {
-    series.shorter_divides_longer(cycle.base(), turn.period, cycle.length)
-  }
 }

@@ -1,6 +1,8 @@
 // A set of turns. Those with the same period and neighboring offsets can be stored as one run, so
 // it can hold all the lanes of any base. Every call but `runs` takes a few lookups in a sorted map.
 
+part proofs/turn_set
+
 import sorted { SortedMap }
 import ./run { Run, are_apart, are_apart_or_share_a_turn }
 import ./series { weight }
@@ -229,47 +231,3 @@ spec fn has_one_more_run(more: TurnSet, fewer: TurnSet, run: Run) -> Bool {
 }
 
 spec fn are_same(a: TurnSet, b: TurnSet) -> Bool { a.by_start.entries() == b.by_start.entries() }
-
-pub proof fn lists_its_turns(set: TurnSet) {
-  spec runs = set.run_list()
-
-  claim every turn: Turn {
-    set.holds(turn) == any run in runs { run.holds(turn) }
-  }
-
-  claim every run in runs { set.holds(run.first()) }
-  claim every slot: Int { set.copies_of(slot) == runs.count(run => run.has(slot)) }
-  claim every base: Int {
-    set.total_weight(base) == runs.sum(run => run.count * weight(base, run.period))
-  }
-
-  claim every i in 0..runs.size {
-    every j in 0..i {
-      (runs[j].period, runs[j].offset) < (runs[i].period, runs[i].offset)
-    }
-  }
-}
-
-pub proof fn has_its_slots(set: TurnSet, turn: Turn) {
-  claim every slot: Int {
-    if set.holds(turn) and turn.has(slot) { set.copies_of(slot) >= 1 }
-  }
-}
-
-pub proof fn has_no_other_slots(set: TurnSet, slot: Int) {
-  require Int.min_value() <= slot <= Int.max_value()
-
-  claim set.copies_of(slot) == 0 or any turn: Turn { set.holds(turn) and turn.has(slot) }
-
-  if set.by_start.entries().first_where(entry => entry.value.has(slot)) is some(entry) {
-    turn = Turn { offset: slot.floor_mod(entry.value.period), period: entry.value.period }
-    prove set.holds(turn) and turn.has(slot)
-  }
-}
-
-pub proof fn counts_both(set: TurnSet, a: Turn, b: Turn, slot: Int) {
-  require set.holds(a), set.holds(b), a.period != b.period
-  require Int.min_value() <= slot <= Int.max_value()
-
-  claim if a.has(slot) and b.has(slot) { set.copies_of(slot) >= 2 }
-}

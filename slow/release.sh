@@ -87,8 +87,10 @@ grep ': proved, for values that code can hold' "$projects/proofs.log" |
 while IFS=: read -r file line _; do
   lemma=$(head -n "$line" "$file" | sed -n 's/.*proof fn \([a-z_]*\).*/\1/p' | tail -n 1)
   case $file:$lemma in
-    proved.stet:* | proofs/bases.stet:chosen_in_any_order) ;;  # No caller reaches these.
-    run.stet:runs_add_up) ;;  # It bounds its length, and is only listed for the slots below that.
+    # No caller reaches these.
+    proved.stet:* | proofs/proved.stet:* | proofs/bases.stet:chosen_in_any_order) ;;
+    # It bounds its length, and is only listed for the slots below that.
+    proofs/run.stet:runs_add_up) ;;
     *) echo "$file:$line: $lemma needs a require that bounds its arguments"; exit 1 ;;
   esac
 done

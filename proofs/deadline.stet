@@ -1,0 +1,25 @@
+// Lemmas about how a deadline starts, and how it follows the slots.
+
+part of deadline
+
+// A new member counts as having been served one period before its first turn.
+pub proof fn starts_a_period_back(deadline: Deadline, turn: Turn, gap: Int, now: Int) {
+  require deadline.is_met_by(turn), deadline.is_new(turn, gap)
+  require Int.min_value() <= now <= Int.max_value()
+
+  claim deadline.is_at(turn, gap, now, now + turn.wait_from(now) - turn.period + gap)
+}
+
+// Serving the member gives it a whole gap again, and any other slot leaves its deadline alone.
+pub proof fn follows_the_slots(deadline: Deadline, turn: Turn, gap: Int, now: Int, due: Int) {
+  require deadline.is_at(turn, gap, now, due), now < Int.max_value()
+
+  claim deadline.is_at(turn, gap, now + 1, if turn.has(now) { now + gap } else { due })
+
+  if now - deadline.since <= turn.wait_from(deadline.since) {
+    turn_rules.wait_counts_down(turn, deadline.since, now)
+  }
+
+  prove turn.wait_from(now + 1)
+    == if turn.has(now) { turn.period - 1 } else { turn.wait_from(now) - 1 }
+}
