@@ -23,7 +23,7 @@ pub type Cycle {
   // By member, like `turns`. A leaver's is never read again.
   deadlines: List<Deadline>,
   // The slot of the latest change or move. Until there's been one, it's the lowest that there is.
-  latest_slot: Int = Int.min_value(),
+  remembered_slot: Int = Int.min_value(),
   roster: Roster,
   pool: Pool,
 }
@@ -43,7 +43,7 @@ pub type Cycle {
   claim @deadlines.size == @turns.size and every member, held in @turns {
     if held is some(turn) { @deadlines[member].is_met_by(turn) }
   }
-  claim every kept in @deadlines { kept.since <= @latest_slot }
+  claim every kept in @deadlines { kept.since <= @remembered_slot }
 
   // The length is the longest period of a present member, or the series' start if there is none.
   claim @length == @pool.base
@@ -158,7 +158,7 @@ pub fn Cycle.admit(edit self, gap: Int) -> Size fails AdmitError {
 
   claim if succeeds { @length == max(old @length, rounded(@base(), gap)) }
   claim if succeeds { @room() == (old self).room() - weight(@base(), gap) }
-  claim @base() == (old self).base() and @latest_slot == old @latest_slot
+  claim @base() == (old self).base() and @remembered_slot == old @remembered_slot
   claim terminates
   claim never panics except [sorted.SortedMap.count_one_more]
 
@@ -180,7 +180,7 @@ pub fn Cycle.leave(edit self, member: Int) fails LeaveError {
   claim fails == ((old self).turn_of(member) is none)
   claim if fails { identical(self, old self) }
   claim if succeeds { @turns == (old @turns).with_item_at(member, none) }
-  claim @base() == (old self).base() and @latest_slot == old @latest_slot
+  claim @base() == (old self).base() and @remembered_slot == old @remembered_slot
   claim terminates
   claim never panics except [sorted.SortedMap.count_one_more]
 
@@ -200,11 +200,11 @@ pub fn Cycle.change_gap(edit self, member: Int, gap: Int, slot: Int) fails Chang
 
   claim (fails :no_such_member) == (before is none)
   claim (fails :gap_below_one) == (before is not none and gap < 1)
-  claim (fails :slot_went_back) == (before is not none and gap >= 1 and slot < old @latest_slot)
-  claim if succeeds { @latest_slot == slot }
-  claim if before is some(turn) and gap >= turn.period and slot >= old @latest_slot { succeeds }
+  claim (fails :slot_went_back) == (before is not none and gap >= 1 and slot < old @remembered_slot)
+  claim if succeeds { @remembered_slot == slot }
+  claim if before is some(turn) and gap >= turn.period and slot >= old @remembered_slot { succeeds }
   claim if before is some(turn) and turn.period <= gap < 2 * turn.period {
-    identical(self, Cycle { ..old self, deadlines: @deadlines, latest_slot: @latest_slot })
+    identical(self, Cycle { ..old self, deadlines: @deadlines, remembered_slot: @remembered_slot })
   }
 
   claim if fails :no_room {
@@ -242,7 +242,7 @@ pub fn Cycle.change_gap(edit self, member: Int, gap: Int, slot: Int) fails Chang
 
   turn = @turn_of(member) else fail :no_such_member
   if gap < 1 { fail :gap_below_one }
-  if slot < @latest_slot { fail :slot_went_back }
+  if slot < @remembered_slot { fail :slot_went_back }
   changed = @pool.exchange(turn, gap, slot) else {
     proof choices_are_offers(self, member, turn, gap)
     proof spare_turn_gives_a_choice(self, member, gap)
@@ -253,7 +253,7 @@ pub fn Cycle.change_gap(edit self, member: Int, gap: Int, slot: Int) fails Chang
   // If a longer gap put the deadline back, changes and moves together could starve a member.
   max_wait = min(@deadlines[member].max_wait_from(turn, slot), gap - 1)
   @deadlines[member] = Deadline { gap, since: slot, max_wait }
-  @latest_slot = slot
+  @remembered_slot = slot
   if changed == turn { return }
   prove changed.has(changed.offset) and @pool.copies_of(changed.offset) >= 0
   prove turn.has(changed.offset) or not is_taken(@turns, changed.offset)
@@ -274,8 +274,8 @@ pub fn Cycle.move(edit self, member: Int, offset: Int, slot: Int) -> Int fails M
   claim (fails :no_such_member) == (before is none)
   claim (fails :out_of_range) == (before is some(turn) and not (0 <= offset < turn.period))
   claim (fails :slot_went_back)
-    == (before is some(turn) and 0 <= offset < turn.period and slot < old @latest_slot)
-  claim if before is some(turn) and 0 <= offset < turn.period and slot >= old @latest_slot {
+    == (before is some(turn) and 0 <= offset < turn.period and slot < old @remembered_slot)
+  claim if before is some(turn) and 0 <= offset < turn.period and slot >= old @remembered_slot {
     wanted = Turn { ..turn, offset }
     is_open = (old self).is_open_to(member, wanted)
     is_in_time = wanted.wait_from(slot) <= (old self).max_wait_of(member, slot)
@@ -292,7 +292,7 @@ pub fn Cycle.move(edit self, member: Int, offset: Int, slot: Int) -> Int fails M
   claim if succeeds and before?.offset != offset {
     max_wait = (old self).max_wait_of(member, slot)
     kept = Deadline { ..(old @deadlines)[member], since: slot, max_wait }
-    @deadlines == (old @deadlines).with_item_at(member, kept) and @latest_slot == slot
+    @deadlines == (old @deadlines).with_item_at(member, kept) and @remembered_slot == slot
   }
 
   claim @length == old @length and @base() == (old self).base()
@@ -301,7 +301,7 @@ pub fn Cycle.move(edit self, member: Int, offset: Int, slot: Int) -> Int fails M
 
   turn = @turn_of(member) else fail :no_such_member
   if offset < 0 or offset >= turn.period { fail :out_of_range }
-  if slot < @latest_slot { fail :slot_went_back }
+  if slot < @remembered_slot { fail :slot_went_back }
   moved = Turn { ..turn, offset }
   wait = moved.wait_from(slot)
   if moved == turn { return wait }
@@ -322,7 +322,7 @@ pub fn Cycle.move(edit self, member: Int, offset: Int, slot: Int) -> Int fails M
   @pool.release(turn)
   @turns[member] = moved
   @deadlines[member] = Deadline { ..@deadlines[member], since: slot, max_wait }
-  @latest_slot = slot
+  @remembered_slot = slot
   @roster.remove(turn)
   @roster.add(moved, member)
   wait
@@ -344,7 +344,7 @@ spec fn has_one_owner_at_most(turns: [Turn?], slot: Int) -> Bool {
 pub spec fn Cycle.base(self) -> Int { @pool.base }
 
 // A change or a move is refused at any slot below this.
-pub spec fn Cycle.remembered_slot(self) -> Int { @latest_slot }
+pub spec fn Cycle.remembered_slot(self) -> Int { @remembered_slot }
 
 // The weight of all the spare slots.
 pub spec fn Cycle.room(self) -> Int { @pool.room() }

@@ -155,9 +155,9 @@ internal fn Pool.exchange(edit self, turn: Turn, gap: Int, slot: Int) -> Turn? {
   proof offers_come_from_spare_turns(self, turn, gap, slot)
   spare = try @sparsest_in_time(turn, gap, slot)
   @spare.remove(spare)
-  moved = @narrow(spare, gap, slot)
+  replacement = @narrow(spare, gap, slot)
   @release(turn)
-  moved
+  replacement
 }
 
 // Splits a dealt turn as far as the gap allows, and keeps the part that comes first from `slot`.

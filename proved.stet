@@ -181,8 +181,11 @@ pub type Fault = missed_deadline | needless_wait
 
 // Runs a cycle from slot `start`, and keeps a member's deadline by hand, from the gaps that it asks
 // for and the slots that it's served. However it and the others move or change, it never misses
-// that deadline, and a move is only told to wait if it would have. Each event comes with a slot. If
-// that's below the latest change's or move's, it's given by mistake, in place of the current one.
+// that deadline, and a move is only told to wait if it would have.
+//
+// Each event comes with an arbitrary slot. If that's stale, which means that it's below the slot of
+// a change or a move that this run has made, it's given by mistake in place of the current one.
+// Otherwise the current one is given, since the cycle can't notice any other wrong slot.
 pub fn moves_keep_the_gap(
   edit cycle: Cycle,
   events: [(Event, Int)],
@@ -195,14 +198,15 @@ pub fn moves_keep_the_gap(
   claim result is none
 
   first = cycle.turn_of(member) else never
-  var now = start, gap = first_gap, latest = Int.min_value()
+  var now = start, gap = first_gap, last_accepted = Int.min_value()
   var due = i128(start) + first.wait_from(start) - first.period + gap
   proof cycles.deadline_starts(cycle, member, gap, now)
-  for at, (event, stale) in events {
+  for at, (event, arbitrary_slot) in events {
     invariant cycle.has_deadline(member, gap, now, due) and now <= start + at
-    invariant latest <= cycle.remembered_slot()
+    invariant last_accepted <= cycle.remembered_slot()
 
-    slot = if stale < latest { stale } else { now }
+    is_stale = arbitrary_slot < last_accepted
+    slot = if is_stale { arbitrary_slot } else { now }
     match event {
       :serve => {
         proof cycles.deadline_follows(cycle, member, gap, now, due)
@@ -216,7 +220,7 @@ pub fn moves_keep_the_gap(
       }
       :change((changer, new_gap)) => {
         cycle.change_gap(changer, new_gap, slot) catch _ { continue }
-        latest = slot
+        last_accepted = slot
         if changer == member {
           gap = new_gap
           due = min(due, i128(now) + gap - 1)
@@ -232,7 +236,7 @@ pub fn moves_keep_the_gap(
           continue
         }
 
-        if before?.offset != offset { latest = slot }
+        if before?.offset != offset { last_accepted = slot }
       }
     }
   }

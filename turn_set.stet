@@ -139,7 +139,7 @@ fn TurnSet.take_run_with(edit self, period: Int, offset: Int) -> Run? {
     entry.key != (period, offset) or result == entry.value
   }
 
-  // Dealing always takes a run's first turn, which only needs this one lookup.
+  // A run's first turn only needs this one lookup, and that's the turn that `Pool.deal` takes.
   if @take_run_at(period, offset) is some(run) { return run }
   run = try @run_with(period, offset)
   @take_run_at(period, run.offset)

@@ -23,7 +23,7 @@ pub proof fn runs_add_up(runs: [Run], length: Int) {
 }
 
 // This is `has` for a proof's numbers, which needn't fit in an Int.
-spec fn Run.covers(self, slot: Int) -> Bool {
+spec fn Run.has_unbounded(self, slot: Int) -> Bool {
   @offset <= slot.floor_mod(@period) < @offset + @count
 }
 
@@ -32,7 +32,7 @@ proof fn slots_before(run: Run, periods: Int, rest: Int) {
   require periods >= 0, 0 <= rest <= run.period
   decreases (periods, rest)
 
-  claim range_list(0, periods * run.period + rest).count(slot => run.covers(slot))
+  claim range_list(0, periods * run.period + rest).count(slot => run.has_unbounded(slot))
     == periods * run.count + (rest - run.offset).clamp(0, run.count)
 
   if rest > 0 {

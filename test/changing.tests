@@ -47,7 +47,7 @@ test "a member that speeds up keeps its own slots if it can, though a spare turn
   expect cycle.turn_of(0) == Turn { offset: 0, period: 2 }
 }
 
-test "a member that has to move takes the sparsest spare run that comes in time" {
+test "a member that can't keep its slots takes the sparsest spare run that comes in time" {
   (slot, offset) = each((1, 2), (3, 3))
   var cycle = plan([8, 8])
   cycle.change_gap(1, 4, slot)

@@ -187,7 +187,7 @@ fn offsets_in_order(offset: Int, from: Int, period: Int) -> List<Int> {
 }
 
 // Callers get a cycle back by repeating their calls, so these offsets mustn't change.
-test "until someone leaves or changes, each member gets the first spare turn" (drawn: [u8]) {
+test "until someone leaves, changes or moves, each member gets the first spare turn" (drawn: [u8]) {
   base = each(1, 3, 5)
   var cycle = plan([8 * base])
   for gap in drawn.map(extra => base + extra % 40) {
