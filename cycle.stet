@@ -252,16 +252,13 @@ pub fn Cycle.change_gap(edit self, member: Int, gap: Int, slot: Int) fails Chang
 
   // If a longer gap put the deadline back, changes and moves together could starve a member.
   max_wait = min(@deadlines[member].max_wait_from(turn, slot), gap - 1)
-  @deadlines[member] = Deadline { gap, since: slot, max_wait }
-  @remembered_slot = slot
-  if changed == turn { return }
+  deadline = Deadline { gap, since: slot, max_wait }
   prove changed.has(changed.offset) and @pool.copies_of(changed.offset) >= 0
   prove turn.has(changed.offset) or not is_taken(@turns, changed.offset)
   prove has_one_owner_at_most(@turns, changed.offset)
-  @turns[member] = changed
-  @roster.remove(turn)
-  @roster.add(changed, member)
-  @length = @roster.longest_period() else never
+  update = Update { member, from: turn, to: changed, deadline }
+  update.apply(edit @turns, edit @roster, edit @deadlines, edit @remembered_slot)
+  if changed != turn { @length = @roster.longest_period() else never }
 }
 
 // Gives a member the turn with this offset and the same period, and returns how many slots after
@@ -320,12 +317,29 @@ pub fn Cycle.move(edit self, member: Int, offset: Int, slot: Int) -> Int fails M
 
   @pool.deal_from(spare, moved)
   @pool.release(turn)
-  @turns[member] = moved
-  @deadlines[member] = Deadline { ..@deadlines[member], since: slot, max_wait }
-  @remembered_slot = slot
-  @roster.remove(turn)
-  @roster.add(moved, member)
+  deadline = Deadline { ..@deadlines[member], since: slot, max_wait }
+  update = Update { member, from: turn, to: moved, deadline }
+  update.apply(edit @turns, edit @roster, edit @deadlines, edit @remembered_slot)
   wait
+}
+
+// What a change of gap or a move does to its member, once the pool has swapped the two turns.
+type Update { member: Int, from: Turn, to: Turn, deadline: Deadline }
+
+// This takes the fields and not the Cycle, whose claims don't hold until they agree with the pool.
+inline fn Update.apply(
+  self,
+  edit turns: List<Turn?>,
+  edit roster: Roster,
+  edit deadlines: List<Deadline>,
+  edit remembered_slot: Int,
+) {
+  deadlines[@member] = @deadline
+  remembered_slot = @deadline.since
+  if @to == @from { return }
+  turns[@member] = @to
+  roster.remove(@from)
+  roster.add(@to, @member)
 }
 
 spec fn owns(turn: Turn?, slot: Int) -> Bool { turn is some(held) and held.has(slot) }
