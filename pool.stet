@@ -145,7 +145,9 @@ internal fn Pool.exchange(edit self, turn: Turn, gap: Int, slot: Int) -> Turn? {
 
   if gap >= turn.period { return @narrow(turn, gap, slot) }
   if gap < @base { return none }
-  if @can_widen(turn, gap) {
+
+  // A trial comes first, since the pool has to stay as it is if the turn can't grow far enough.
+  if @widen(turn, gap, is_trial: true).period <= gap {
     whole = @widen(turn, gap)
     proof series.rounds_to(@base, whole.period, gap)
     proof whole_comes_no_later(@base, whole, turn, slot)
@@ -198,19 +200,27 @@ fn Pool.narrow(edit self, turn: Turn, gap: Int, slot: Int) -> Turn {
   kept
 }
 
-// Joins a dealt turn with its other half for as long as that's spare, until it suits the gap.
-fn Pool.widen(edit self, turn: Turn, gap: Int) -> Turn {
+// Joins a dealt turn with its other half for as long as that's spare, until it suits the gap. A
+// trial returns the same turn, but leaves the halves in the pool. It's inline so that no caller
+// pays for testing `is_trial`.
+inline fn Pool.widen(edit self, turn: Turn, gap: Int, is_trial: Bool = false) -> Turn {
   proved require @has_dealt(turn), gap >= @base
 
-  claim @base == old @base and is_swap(old self, turn, self, result)
-  claim is_widening(@base, turn, result, gap)
-  claim if (old self).can_grow(turn, gap) { result.period <= gap }
+  claim @base == old @base and is_widening(@base, turn, result, gap)
+  claim if is_trial { identical(self, old self) } else { is_swap(old self, turn, self, result) }
+  claim (result.period <= gap) == (old self).can_grow(turn, gap)
   claim result.period <= gap
     or every other: Turn { not (are_halves(result, other) and @holds(other)) }
 
   var joined = turn
   while joined.period > gap {
-    invariant is_widening(@base, turn, joined, gap) and is_swap(old self, turn, self, joined)
+    invariant is_widening(@base, turn, joined, gap) and (old self).offers(turn, joined)
+    invariant if is_trial {
+      identical(self, old self)
+    } else {
+      is_swap(old self, turn, self, joined)
+    }
+
     invariant every other: Turn {
       other.period > joined.period or @holds(other) == (old self).holds(other)
     }
@@ -222,35 +232,12 @@ fn Pool.widen(edit self, turn: Turn, gap: Int) -> Turn {
       break
     }
 
-    @spare.remove(other)
+    proof has_its_slots(old self, other)
+    if not is_trial { @spare.remove(other) }
     joined = whole
   }
 
   joined
-}
-
-// Whether `widen` would get all the way to the gap.
-fn Pool.can_widen(self, turn: Turn, gap: Int) -> Bool {
-  proved require @has_dealt(turn), gap >= @base
-
-  claim result == @can_grow(turn, gap)
-
-  var joined = turn
-  while joined.period > gap {
-    invariant is_widening(@base, turn, joined, gap) and @offers(turn, joined)
-
-    proof series.shorter_is_at_most_half(@base, @base, joined.period)
-    (whole, other) = unsplit(joined)
-    if not @spare.has(other) {
-      proof cannot_grow_past(self, turn, joined, gap)
-      return false
-    }
-
-    proof turn_set.has_its_slots(@spare, other)
-    joined = whole
-  }
-
-  true
 }
 
 // Returns the sparsest spare turn that suits the gap and comes no later than `turn` from `slot`.
