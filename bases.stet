@@ -50,6 +50,9 @@ pub spec fn is_chosen(base: Int, gaps: [Int], ready_gap: Int) -> Bool {
 }
 
 // Returns the odd, ready base that leaves the largest share spare, or none if no ready base fits.
+//
+// This is `internal` because a `proved require` on a `pub` function would make the release of every
+// program that imports the package prove its claims again.
 internal fn choose(gaps: [Int], ready_gap: Int) -> Int? {
   require ready_gap >= 1
   proved require demand.are_valid(gaps)

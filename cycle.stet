@@ -306,7 +306,9 @@ pub fn Cycle.move(edit self, member: Int, offset: Int, slot: Int) -> Int fails M
   proof open_turn_is_spare(self, member, turn, moved)
   spare = @pool.spare_around(moved) else fail :taken
 
-  // The spare turn has all of the new one's slots.
+  // The spare turn has all of the new one's slots. Keep this step, though the prover can do without
+  // it by a long search. A program with claims of its own proves `move` again when it's released,
+  // and doesn't get the searches that are saved in proofs/found.
   prove @is_open_to(member, moved) by {
     has_all_or_none(@base(), spare, moved)
     pool.has_its_slots(@pool, spare)

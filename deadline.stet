@@ -1,5 +1,8 @@
 // How long a member can wait for its next turn. Its turn doesn't say, because its gap may be longer
 // than its period, and it may last have been served in another place.
+//
+// The functions here that have a `proved require` can be `internal`, but never `pub`. That would
+// make the release of every program that imports the package prove its claims again.
 
 part proofs/deadline
 
@@ -14,6 +17,9 @@ internal fn Deadline.new(turn: Turn, gap: Int) -> Deadline {
 
   claim result.is_new(turn, gap) and result.is_met_by(turn)
 
+  // The cycle isn't told when a member joins, and `since` can't be above any slot that's given
+  // later, which may be any Int. From every slot, the member then counts as having been served one
+  // period before its next turn.
   since = Int.min_value()
   Deadline { gap, since, max_wait: turn.wait_from(since) + (gap - turn.period) }
 }

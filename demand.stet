@@ -31,6 +31,8 @@ pub spec fn is_half_or_less(gaps: [Int]) -> Bool {
   2 * slots_needed(gaps, common_span(gaps)) <= common_span(gaps)
 }
 
+// This is `internal` because a `proved require` on a `pub` function would make the release of every
+// program that imports the package prove its claims again.
 internal fn is_overloaded(gaps: [Int]) -> Bool {
   proved require are_valid(gaps)
 

@@ -4,6 +4,9 @@
 // no more frequent than it has to be. So a pool that has only dealt is *packed*: no two leftover
 // halves have the same period, and together they never add up to a turn that the pool lacks. That's
 // why members can come in any order.
+//
+// The functions here that have a `proved require` can be `internal`, but never `pub`. That would
+// make the release of every program that imports the package prove its claims again.
 
 part proofs/pool
 
@@ -61,6 +64,9 @@ pub fn Pool.deal(edit self, gap: Int) -> Turn? {
   proof packed_room_is_one_turn(self, gap)
   spare = try @spare.sparsest_within(gap)
   @spare.remove(spare)
+
+  // A newcomer has no next turn to keep, so any part would meet its gap. Slot 0 picks the part with
+  // the lowest offset, and another slot would change the offsets that callers get.
   @narrow(spare, gap, 0)
 }
 

@@ -22,6 +22,7 @@ pub proof fn nobody_waits_too_long(gaps: [Int], member: Int, start: Int) {
 
 // Going through slots 0 to `length - 1` again and again gives the same owners as counting on.
 pub proof fn repeats(cycle: Cycle, slot: Int) {
+  // A proof's numbers have no limit, and `owner` takes an Int.
   require Int.min_value() <= slot <= Int.max_value()
 
   claim cycle.owner(slot) == cycle.owner(slot.floor_mod(cycle.length))

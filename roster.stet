@@ -1,4 +1,7 @@
 // Finds a slot's owner, and the longest period in use, without going through the members.
+//
+// The functions here that have a `proved require` can be `internal`, but never `pub`. That would
+// make the release of every program that imports the package prove its claims again.
 
 import ./turn { Turn }
 

@@ -10,6 +10,7 @@ pub data Run { offset: Int, count: Int, period: Int }
 
 pub fn Run.has(self, slot: Int) -> Bool { @offset <= slot.floor_mod(@period) < @offset + @count }
 
+// This is `internal` because the package's users can call any `pub` method of a Run.
 internal fn Run.first(self) -> Turn { Turn { offset: @offset, period: @period } }
 
 // A run is made of one turn for each of its offsets.

@@ -1,5 +1,8 @@
 // A set of turns. Those with the same period and neighboring offsets can be stored as one run, so
 // it can hold all the lanes of any base. Every call but `runs` takes a few lookups in a sorted map.
+//
+// The functions here that have a `proved require` can be `internal`, but never `pub`. That would
+// make the release of every program that imports the package prove its claims again.
 
 part proofs/turn_set
 

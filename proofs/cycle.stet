@@ -1,4 +1,8 @@
 // The lemmas behind the cycle's claims.
+//
+// Keep each `require` that only says that a number fits in an Int. A proof's numbers have no limit,
+// and though the prover may infer one here, it may not in the release of an importing program.
+// The same goes for those that bound a member's number.
 
 part of cycle
 

@@ -1,4 +1,7 @@
 // Lemmas about how a deadline starts, and how it follows the slots.
+//
+// Keep each `require` that only says that a number fits in an Int. A proof's numbers have no limit,
+// and though the prover may infer one here, it may not in the release of an importing program.
 
 part of deadline
 

@@ -1,4 +1,7 @@
 // The lemmas behind the pool's claims.
+//
+// Keep each `require` that only says that a number fits in an Int. A proof's numbers have no limit,
+// and though the prover may infer one here, it may not in the release of an importing program.
 
 part of pool
 

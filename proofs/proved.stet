@@ -1,4 +1,6 @@
 // The lemmas behind the package's promises.
+//
+// A proof's numbers have no limit, so those that it passes to code are required to fit in an Int.
 
 part of proved
 

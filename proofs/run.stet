@@ -1,4 +1,7 @@
 // Lemmas about runs, and about counting their slots.
+//
+// Keep each `require` that only says that a number fits in an Int. A proof's numbers have no limit,
+// and though the prover may infer one here, it may not in the release of an importing program.
 
 part of run
 

@@ -1,4 +1,7 @@
 // Lemmas about rounding a gap down to a series, and about its weight.
+//
+// Keep each `require` that only says that a number fits in an Int. A proof's numbers have no limit,
+// and though the prover may infer one here, it may not in the release of an importing program.
 
 part of series
 

@@ -1,4 +1,7 @@
 // Lemmas about how the turns of one series overlap, and how soon they come.
+//
+// Keep each `require` that only says that a number fits in an Int. A proof's numbers have no limit,
+// and though the prover may infer one here, it may not in the release of an importing program.
 
 part of turn
 
