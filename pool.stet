@@ -221,6 +221,8 @@ inline fn Pool.widen(edit self, turn: Turn, gap: Int, is_trial: Bool = false) ->
   var joined = turn
   while joined.period > gap {
     invariant is_widening(@base, turn, joined, gap) and (old self).offers(turn, joined)
+
+    // Except in a trial, the slots that have been joined on have left the pool.
     invariant if is_trial {
       identical(self, old self)
     } else {
