@@ -56,6 +56,10 @@ for number in $(seq "$examples"); do
   ' README.md | release "example_$number"
 done
 
+# README.md's one block of text is what its first example prints.
+awk '/^```$/ { is_inside = 0 } is_inside; /^```text$/ { is_inside = 1 }' README.md |
+  diff - "$projects/example_1.printed"
+
 release every_call <<'END'
 import local/turns
 
